@@ -2,7 +2,8 @@ type Spot = Int where 0 <= it < width
 
 fn heap(x: Int, count: Int) -> Tin {
   var tin = Tin.new()
-  for _ in 0..count { tin.add(x, 0) }
+  tin.begin_stripe()
+  for _ in 0..count { tin.add(x) }
   tin
 }
 

@@ -2,8 +2,9 @@ import ./tin { room_heat, steam_heat }
 
 fn thin_layer() -> Tin {
   var tin = Tin.new()
+  tin.begin_stripe()
   for x in 0..width {
-    for _ in 0..10 { tin.add(x, 0) }
+    for _ in 0..10 { tin.add(x) }
   }
 
   tin

@@ -42,11 +42,43 @@ pub type Column { pub readonly cells: List<Cell> = [], pub readonly set_count: S
 
 pub fn Column.wet_count(self) -> Int { @cells.size - @set_count }
 
-pub type Tin { pub readonly columns: [Column; width] }
+// What a stripe was poured on. For each column, it has the height of the cake there if all of that
+// had set, and none if any was still wet. Wet batter knits with what's poured on it, so a stripe
+// parts from the one below only where there's a height.
+pub data Bed { heights: [Size?; width] }
+
+pub spec fn is_firm(bed: Bed) -> Bool {
+  every x in 0..width { bed.heights[x] is not none }
+}
+
+// There's one bed for each stripe so far. The first is the floor of the tin.
+pub type Tin { pub readonly columns: [Column; width], pub readonly beds: List<Bed> }
   // A cell that has set stays set, in the same place and with the same color.
   claim every method { keeps_set_cells(old self, self) }
   // Only the ladle changes how much there is of each stripe's batter.
   claim every method except [add] { keeps_batter(old self, self) }
+  // A bed is recorded as its stripe begins, and never revised.
+  claim every method except [begin_stripe] { @beds == old @beds }
+  claim every x in 0..width {
+    every y in 0..@columns[x].cells.size { @columns[x].cells[y].stripe < @beds.size }
+  }
+  // Where a stripe parts, all that stays behind is set batter of earlier stripes.
+  claim every stripe in 0..@beds.size {
+    every x in 0..width {
+      if @beds[stripe].heights[x] is some(height) {
+        height <= @columns[x].set_count
+          and every y in 0..height { @columns[x].cells[y].stripe < stripe }
+      }
+    }
+  }
+  // If it parts all the way across, it takes none of the earlier stripes with it.
+  claim every stripe in 0..@beds.size {
+    every x in 0..width {
+      if is_firm(@beds[stripe]) and @beds[stripe].heights[x] is some(height) {
+        every y in height..@columns[x].cells.size { @columns[x].cells[y].stripe >= stripe }
+      }
+    }
+  }
 
 pub spec fn keeps_set_cells(before: Tin, after: Tin) -> Bool {
   every x in 0..width {
@@ -65,7 +97,7 @@ pub spec fn keeps_batter(before: Tin, after: Tin) -> Bool {
   every stripe in 0..stripe_count { amount(after, stripe) == amount(before, stripe) }
 }
 
-pub fn Tin.new() -> Tin { Tin { columns: [Column {}; width] } }
+pub fn Tin.new() -> Tin { Tin { columns: [Column {}; width], beds: [] } }
 
 pub fn Tin.height(self, x: Int) -> Int { @columns[x].cells.size }
 
@@ -78,13 +110,31 @@ pub fn Tin.is_wet(self, place: Place) -> Bool {
 
 pub fn Tin.has_set(self) -> Bool { @columns.all(column => column.wet_count() == 0) }
 
-// Drops one cell of cool batter on a column.
-pub fn Tin.add(edit self, x: Int, stripe: Stripe) {
-  claim every other in 0..stripe_count {
-    amount(self, other) == amount(old self, other) + if other == stripe { 1 } else { 0 }
+// Starts the next stripe, on whatever is in the tin at this moment.
+pub fn Tin.begin_stripe(edit self) {
+  require @beds.size < stripe_count
+  claim @beds.size == (old @beds).size + 1 and @beds[..@beds.size - 1] == old @beds
+  claim every x in 0..width {
+    @beds[@beds.size - 1].heights[x]
+      == if @columns[x].set_count == @columns[x].cells.size { @columns[x].set_count } else { none }
   }
 
-  @columns[x].cells.push(Cell { stripe })
+  var heights: [Size?; width] = [none; width]
+  for x, column in @columns {
+    if column.wet_count() == 0 { heights[x] = column.cells.size }
+  }
+
+  @beds.push(Bed { heights })
+}
+
+// Drops one cell of the newest stripe's batter on a column.
+pub fn Tin.add(edit self, x: Int) {
+  require 1 <= @beds.size <= stripe_count
+  claim every stripe in 0..stripe_count {
+    amount(self, stripe) == amount(old self, stripe) + if stripe == @beds.size - 1 { 1 } else { 0 }
+  }
+
+  @columns[x].cells.push(Cell { stripe: @beds.size - 1 })
 }
 
 // Moves the top cell of one column to the top of another.

@@ -7,8 +7,10 @@ test "the stripes go pink, white and green, three times over" {
 
 test "wet cells slide and change places" {
   var tin = Tin.new()
-  tin.add(0, 0)
-  tin.add(0, 1)
+  tin.begin_stripe()
+  tin.add(0)
+  tin.begin_stripe()
+  tin.add(0)
   tin.slide(0, 5)
   tin.exchange(floor, Place { x: 5, y: 0 })
   expect tin.columns[0].cells == [Cell { stripe: 1 }]
@@ -17,8 +19,9 @@ test "wet cells slide and change places" {
 
 test "a cell sets only when it's cooked and rests on something firm" {
   var tin = Tin.new()
-  tin.add(0, 0)
-  tin.add(0, 0)
+  tin.begin_stripe()
+  tin.add(0)
+  tin.add(0)
   tin.warm(Place { x: 0, y: 1 }, steam_heat, fully_cooked)
   tin.set_next(0)
   expect tin.columns[0].set_count == 0

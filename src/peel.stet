@@ -1,0 +1,52 @@
+// How the finished slice comes apart.
+import ./tin { Bed, Cell, Tin, is_firm, width }
+
+// The stripes from `lowest` to `highest`, which come away together.
+pub data Piece { lowest: Int, highest: Int }
+
+fn parts_everywhere(bed: Bed) -> Bool {
+  claim result == is_firm(bed)
+
+  bed.heights.all(height => height is not none)
+}
+
+// Returns the pieces in the order that they're lifted.
+pub fn pieces(tin: Tin) -> List<Piece> {
+  // They run from the top stripe down to the first, and leave none out.
+  claim result.is_empty() == tin.beds.is_empty()
+  claim if result.size > 0 {
+    result[0].highest == tin.beds.size - 1 and result[result.size - 1].lowest == 0
+  }
+
+  claim every at in 1..result.size { result[at].highest == result[at - 1].lowest - 1 }
+
+  // A piece ends at each bed that had set all the way across, and at no other.
+  claim every piece in result { is_whole(tin, piece) }
+
+  var found = List<Piece>(), highest = tin.beds.size - 1
+  for stripe in reverse 0..tin.beds.size {
+    if stripe == 0 or parts_everywhere(tin.beds[stripe]) {
+      found.push(Piece { lowest: stripe, highest })
+      highest = stripe - 1
+    }
+  }
+
+  found
+}
+
+pub spec fn is_whole(tin: Tin, piece: Piece) -> Bool {
+  0 <= piece.lowest <= piece.highest < tin.beds.size
+    and (piece.lowest == 0 or is_firm(tin.beds[piece.lowest]))
+    and every stripe in piece.lowest + 1..piece.highest + 1 { not is_firm(tin.beds[stripe]) }
+}
+
+// Returns how many cells of a column stay behind when `stripe` and all above it are lifted.
+pub fn height_under(tin: Tin, stripe: Int, x: Int) -> Size {
+  if stripe == tin.beds.size { return tin.height(x) }
+  tin.beds[stripe].heights[x] else panic("a piece ends at a bed that had set")
+}
+
+// Returns a piece's cells in one column, from the bottom up.
+pub fn Piece.cells(self, tin: Tin, x: Int) -> [Cell] {
+  tin.columns[x].cells[height_under(tin, @lowest, x)..height_under(tin, @highest + 1, x)]
+}
