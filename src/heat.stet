@@ -3,20 +3,25 @@ import ./tin { Heat, Place, Tin, degree, fully_cooked, width }
 
 // The share of a difference in temperature that crosses a cell's side in a second, in thousandths.
 // A cell has four sides, so none of these may be over 250.
-const through_batter = 110
-const through_wall = 110
-const through_floor = 25
-const through_surface = 32
+const through_batter = 200
+const through_wall = 200
+const through_floor = 30
+
+// The steam rises round the rim of the tin, so it's weakest in the middle.
+fn through_surface(x: Int) -> Int {
+  off_center = 2 * x + 1 - width
+  52 + 190 * off_center.pow(4) / width.pow(4)
+}
 
 // Starch starts to gel at this temperature, and cooks faster the further it is above it.
 const gel_heat = 68 * degree
-const cooking_per_degree = 330
+const cooking_per_degree = 600
 
 // Returns the heat that comes in at one side of a cell in a second, times 1000.
 fn inflow(tin: Tin, air: Heat, heat: Heat, x: Int, y: Int) -> Int {
   if x < 0 or x >= width { return (air - heat) * through_wall }
   if y < 0 { return (air - heat) * through_floor }
-  if y >= tin.height(x) { return (air - heat) * through_surface }
+  if y >= tin.height(x) { return (air - heat) * through_surface(x) }
   (tin.columns[x].cells[y].heat - heat) * through_batter
 }
 

@@ -1,0 +1,64 @@
+// The steamer, which runs the whole simulation forward a second at a time. It knows nothing of why
+// a ladle comes early or late.
+import ./flow
+import ./heat
+import ./tin { Heat, Tin, degree, room_heat, steam_heat, width }
+
+// A ladle holds enough to cover the tin this many cells deep.
+pub const ladle_depth = 10
+pub const pour_seconds = 24
+const cells_per_second = ladle_depth * width / pour_seconds
+const stream_width = 12
+
+// Most of the steam escapes while the lid is off.
+const open_heat = 70 * degree
+
+pub type Steamer {
+  pub readonly tin: Tin = Tin.new(),
+  pub readonly is_lit: Bool = true,
+  // How many cells higher the tin's right end is than its left.
+  pub readonly tilt: Int = 0,
+  seconds_to_pour: Int = 0,
+}
+
+pub fn Steamer.new() -> Steamer { Steamer {} }
+
+pub fn Steamer.is_pouring(self) -> Bool { @seconds_to_pour > 0 }
+
+// The column that the ladle is over. It moves from left to right as it empties.
+pub fn Steamer.spout(self) -> Int {
+  width * 5 / 6 - width * 2 / 3 * @seconds_to_pour / pour_seconds
+}
+
+// Lifts the lid, straightens the tin and begins to pour the next stripe.
+pub fn Steamer.tip_ladle(edit self) {
+  require not @is_pouring()
+
+  @tilt = 0
+  @tin.begin_stripe()
+  @seconds_to_pour = pour_seconds
+}
+
+pub fn Steamer.knock_askew(edit self, tilt: Int) { @tilt = tilt }
+
+// Puts out the flame, and takes off the lid.
+pub fn Steamer.turn_off(edit self) {
+  @is_lit = false
+  @tilt = 0
+}
+
+fn Steamer.air(self) -> Heat {
+  if not @is_lit { room_heat } else if @is_pouring() { open_heat } else { steam_heat }
+}
+
+fn Steamer.pour(edit self) {
+  left_edge = @spout() - stream_width / 2
+  for drop in 0..cells_per_second { @tin.add(left_edge + drop % stream_width) }
+  @seconds_to_pour -= 1
+}
+
+pub fn Steamer.tick(edit self) {
+  if @is_pouring() { @pour() }
+  flow.spread(edit @tin, @tilt)
+  heat.conduct(edit @tin, @air())
+}
