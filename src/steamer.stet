@@ -1,5 +1,7 @@
 // The steamer, which runs the whole simulation forward a second at a time. It knows nothing of why
 // a ladle comes early or late.
+import random
+import ./eddy { Eddy }
 import ./flow
 import ./heat
 import ./tin { Heat, Tin, degree, room_heat, steam_heat, width }
@@ -19,9 +21,11 @@ pub type Steamer {
   // How many cells higher the tin's right end is than its left.
   pub readonly tilt: Int = 0,
   seconds_to_pour: Int = 0,
+  eddies: List<Eddy> = [],
+  rng: random.Rng,
 }
 
-pub fn Steamer.new() -> Steamer { Steamer {} }
+pub fn Steamer.new(seed: Int) -> Steamer { Steamer { rng: random.new(seed) } }
 
 pub fn Steamer.is_pouring(self) -> Bool { @seconds_to_pour > 0 }
 
@@ -55,10 +59,13 @@ fn Steamer.pour(edit self) {
   left_edge = @spout() - stream_width / 2
   for drop in 0..cells_per_second { @tin.add(left_edge + drop % stream_width) }
   @seconds_to_pour -= 1
+  if @seconds_to_pour == 0 { @eddies = eddy.shed(@tin, edit @rng) }
 }
 
 pub fn Steamer.tick(edit self) {
   if @is_pouring() { @pour() }
   flow.spread(edit @tin, @tilt)
+  for edit swirl in @eddies { swirl.turn(edit @tin) }
+  @eddies.retain(swirl => not swirl.is_spent())
   heat.conduct(edit @tin, @air())
 }

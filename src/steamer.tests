@@ -9,7 +9,7 @@ fn Steamer.run_until_set(edit self) {
 }
 
 test "nine patient ladles make nine level stripes" {
-  var steamer = Steamer.new()
+  var steamer = Steamer.new(1)
   for _ in 0..stripe_count {
     steamer.tip_ladle()
     steamer.run_until_set()
@@ -22,7 +22,7 @@ test "nine patient ladles make nine level stripes" {
 }
 
 test "a knock leaves a wedge, and the next ladle levels it" {
-  var steamer = Steamer.new()
+  var steamer = Steamer.new(1)
   steamer.tip_ladle()
   steamer.run(pour_seconds)
   steamer.knock_askew(10)
@@ -32,4 +32,23 @@ test "a knock leaves a wedge, and the next ladle levels it" {
   steamer.tip_ladle()
   steamer.run_until_set()
   expect steamer.tin.columns.all(column => column.cells.size == 20)
+}
+
+fn Steamer.count_jumbled_columns(self) -> Int {
+  @tin.columns.count(column => not column.cells.map(cell => cell.stripe).is_sorted())
+}
+
+test "the same pour marbles wet batter, and leaves set batter alone" (seed: u8) {
+  var hurried = Steamer.new(seed)
+  hurried.tip_ladle()
+  hurried.run(120)
+  var patient = copy hurried
+  patient.run_until_set()
+
+  hurried.tip_ladle()
+  hurried.run_until_set()
+  patient.tip_ladle()
+  patient.run_until_set()
+  expect hurried.count_jumbled_columns() > width / 3
+  expect patient.count_jumbled_columns() == 0
 }
