@@ -4,7 +4,9 @@ import random
 import ./eddy { Eddy }
 import ./flow
 import ./heat
+import ./lid { Lid }
 import ./tin { Heat, Tin, degree, room_heat, steam_heat, width }
+import ./water { Puddles }
 
 // A ladle holds enough to cover the tin this many cells deep.
 pub const ladle_depth = 10
@@ -20,6 +22,11 @@ pub type Steamer {
   pub readonly is_lit: Bool = true,
   // How many cells higher the tin's right end is than its left.
   pub readonly tilt: Int = 0,
+  // This is none while the lid is off.
+  pub readonly lid: Lid? = none,
+  pub readonly puddles: Puddles = Puddles.new(),
+  // The columns that drops fell on in the last second.
+  pub readonly drops: List<Int> = [],
   seconds_to_pour: Int = 0,
   eddies: List<Eddy> = [],
   rng: random.Rng,
@@ -34,21 +41,31 @@ pub fn Steamer.spout(self) -> Int {
   width * 5 / 6 - width * 2 / 3 * @seconds_to_pour / pour_seconds
 }
 
-// Lifts the lid, straightens the tin and begins to pour the next stripe.
+// Lifts the lid, blots the cake and straightens the tin.
+fn Steamer.uncover(edit self) {
+  @lid = none
+  @puddles = Puddles.new()
+  @tilt = 0
+}
+
+// Begins to pour the next stripe. The lid goes back on when the ladle is empty.
 pub fn Steamer.tip_ladle(edit self) {
   require not @is_pouring()
 
-  @tilt = 0
+  @uncover()
   @tin.begin_stripe()
   @seconds_to_pour = pour_seconds
 }
 
 pub fn Steamer.knock_askew(edit self, tilt: Int) { @tilt = tilt }
 
-// Puts out the flame, and takes off the lid.
+pub fn Steamer.wipe_lid(edit self) {
+  if edit @lid is some(cover) { cover.wipe() }
+}
+
 pub fn Steamer.turn_off(edit self) {
   @is_lit = false
-  @tilt = 0
+  @uncover()
 }
 
 fn Steamer.air(self) -> Heat {
@@ -59,11 +76,21 @@ fn Steamer.pour(edit self) {
   left_edge = @spout() - stream_width / 2
   for drop in 0..cells_per_second { @tin.add(left_edge + drop % stream_width) }
   @seconds_to_pour -= 1
-  if @seconds_to_pour == 0 { @eddies = eddy.shed(@tin, edit @rng) }
+  if @seconds_to_pour == 0 {
+    @eddies = eddy.shed(@tin, edit @rng)
+    @lid = Lid.new(edit @rng)
+  }
+}
+
+fn Steamer.drip(edit self) {
+  @drops = if edit @lid is some(cover) { cover.condense(edit @rng) } else { [] }
+  for x in @drops { @puddles.catch_drop(edit @tin, x) }
+  @puddles.settle(@tin, edit @rng)
 }
 
 pub fn Steamer.tick(edit self) {
   if @is_pouring() { @pour() }
+  @drip()
   flow.spread(edit @tin, @tilt)
   for edit swirl in @eddies { swirl.turn(edit @tin) }
   @eddies.retain(swirl => not swirl.is_spent())

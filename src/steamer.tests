@@ -1,11 +1,16 @@
 import ./tin { stripe_count }
 
+fn Steamer.tend(edit self) {
+  @wipe_lid()
+  @tick()
+}
+
 fn Steamer.run(edit self, seconds: Int) {
-  for _ in 0..seconds { @tick() }
+  for _ in 0..seconds { @tend() }
 }
 
 fn Steamer.run_until_set(edit self) {
-  while @is_pouring() or not @tin.has_set() { @tick() }
+  while @is_pouring() or not @tin.has_set() { @tend() }
 }
 
 test "nine patient ladles make nine level stripes" {
@@ -51,4 +56,36 @@ test "the same pour marbles wet batter, and leaves set batter alone" (seed: u8) 
   patient.run_until_set()
   expect hurried.count_jumbled_columns() > width / 3
   expect patient.count_jumbled_columns() == 0
+}
+
+fn Steamer.is_level(self) -> Bool { @tin.columns.all(column => column.cells.size == ladle_depth) }
+
+fn Steamer.neglect(edit self, seconds: Int) {
+  for _ in 0..seconds { @tick() }
+}
+
+test "drips pit batter that's thickening" (seed: u8) {
+  var steamer = Steamer.new(seed)
+  steamer.tip_ladle()
+  steamer.neglect(600)
+  expect steamer.tin.columns.any(column => column.cells.size <= ladle_depth - 2)
+}
+
+test "runny batter heals after a drip" {
+  var steamer = Steamer.new(1)
+  steamer.tip_ladle()
+  while steamer.drops.is_empty() { steamer.tick() }
+  steamer.run_until_set()
+  expect steamer.is_level()
+}
+
+test "drips only puddle on a stripe that has set, and she blots them before she pours" {
+  var steamer = Steamer.new(1)
+  steamer.tip_ladle()
+  steamer.run_until_set()
+  steamer.neglect(600)
+  expect steamer.is_level() and steamer.puddles.depths.sum() > 0
+
+  steamer.tip_ladle()
+  expect steamer.puddles.depths.sum() == 0
 }
