@@ -1,0 +1,138 @@
+// An afternoon as someone remembers it, and the file that it's written in.
+import unicode
+import ./clock
+import ./tin { stripe_count }
+
+// She can stay at the window for anything up to the whole afternoon, from noon to six.
+pub type Minutes = Int where 1 <= it <= 360
+
+pub type Act = wait | hurry | linger(Minutes) | bump
+
+pub data Memory { at: Int, words: Text }
+pub data Interruption { at: Int, act: Act, words: Text }
+
+// The interruptions are in order of time. She pours at `beginning`, and the child can come no
+// sooner than `arrival`.
+pub data Afternoon { beginning: Memory, interruptions: List<Interruption>, arrival: Memory }
+
+pub table Problem | message: Str {
+  bad_time        | "start with a time, such as 2:40 or 11:30am"
+  bad_act         | "after the time, write begin, wait, hurry, linger, bump or arrive"
+  bad_minutes     | "she can linger from 1m to 360m"
+  repeated        | "an afternoon has only one begin and one arrive"
+  before_begin    | "this is earlier than begin"
+  after_arrive    | "this is later than arrive"
+  no_stripe_left  | "no stripe is left for this: eight follow the first pour, and a hurry takes two"
+}
+
+pub data BadLine { number: Int, problem: Problem }
+
+type Kind = begin | interrupt(Act) | arrive
+data Line { number: Int, at: Int, kind: Kind, words: Text }
+
+const usual_linger = 10
+
+table usual_words(kind: Kind) -> Str {
+  :begin                 => "She pours the first pink, sure that it will be today."
+  :interrupt(:wait)      => "She listens for the gate."
+  :interrupt(:hurry)     => "A bus stops outside."
+  :interrupt(:linger(_)) => "She lingers at the window."
+  :interrupt(:bump)      => "She turns too quickly, and knocks the steamer."
+  :arrive                => "A small hand comes over the edge of the table."
+}
+
+pub fn stripes_marked(act: Act) -> Int {
+  if act == :hurry { 2 } else { 1 }
+}
+
+// Takes a length such as 12m from the front of the words, if there is one.
+fn take_minutes(edit words: Deque<Text>) -> Minutes {
+  digits = words.first()?.strip_suffix("m") else return usual_linger
+  if digits.is_empty() or not digits.bytes.all(c => c is '0'..='9' | '-' | '.') {
+    return usual_linger
+  }
+
+  number = digits.to_int() else fail Problem.bad_minutes
+  _ = words.pop_front()
+  Minutes.of(number) else fail Problem.bad_minutes
+}
+
+fn take_time(edit words: Deque<Text>) -> Int {
+  var text = words.pop_front() else fail Problem.bad_time
+  if words.first()?.lower_ascii() is some("am" | "pm") and words.pop_front() is some(suffix) {
+    text.add(suffix)
+  }
+
+  clock.parse(text) else fail Problem.bad_time
+}
+
+fn parse_line(number: Int, text: Str) -> Line {
+  var words = Deque<Text>()
+  for word in text.words() { words.push_back(word) }
+  at = take_time(edit words)
+  name = words.pop_front() else fail Problem.bad_act
+  kind: Kind = match name.lower_ascii() {
+    "begin" => :begin
+    "wait" => :interrupt(:wait)
+    "hurry" => :interrupt(:hurry)
+    "linger" => :interrupt(:linger(take_minutes(edit words)))
+    "bump" => :interrupt(:bump)
+    "arrive" => :arrive
+    else => fail Problem.bad_act
+  }
+
+  own_words = words.map(word => word).join(" ")
+  Line { number, at, kind, words: if own_words.is_empty() { usual_words(kind) } else { own_words } }
+}
+
+// Returns the lines in order of time, leaving out blank ones and comments.
+fn parse_lines(text: Str) -> List<Line> {
+  var lines = List<Line>()
+  for index, raw in text.trim_prefix("\u{feff}").lines() {
+    content = unicode.trim(raw)
+    if content.is_empty() or content.starts_with("#") { continue }
+    line = parse_line(index + 1, content) catch problem {
+      fail BadLine { number: index + 1, problem }
+    }
+
+    lines.push(line)
+  }
+
+  lines.sorted_by(line => line.at)
+}
+
+// Returns the one line of this kind, or else the usual words at the usual time.
+fn only(lines: [Line], kind: Kind, usual_time: Int) -> Memory {
+  match lines.filter(line => line.kind == kind)[..] {
+    [] => Memory { at: usual_time, words: usual_words(kind) }
+    [line] => Memory { at: line.at, words: line.words }
+    [_, second, ..] => fail BadLine { number: second.number, problem: :repeated }
+  }
+}
+
+// Without a `begin`, she starts twenty minutes before the first interruption, and early enough to
+// have the cake ready.
+fn usual_start(lines: [Line]) -> Int {
+  starts = lines.map(line => line.at - clock.minute * if line.kind == :arrive { 120 } else { 20 })
+  starts.min() else (14 * clock.hour)
+}
+
+pub fn parse(text: Str) -> Afternoon {
+  lines = parse_lines(text)
+  beginning = only(lines, :begin, usual_start(lines))
+  arrival = only(lines, :arrive, lines.last()?.at else beginning.at)
+  var interruptions = List<Interruption>(), stripes = 1
+  for line in lines {
+    if line.at < beginning.at { fail BadLine { number: line.number, problem: :before_begin } }
+    if line.at > arrival.at { fail BadLine { number: line.number, problem: :after_arrive } }
+    :interrupt(act) = line.kind else continue
+    stripes += stripes_marked(act)
+    if stripes > stripe_count {
+      fail BadLine { number: line.number, problem: :no_stripe_left }
+    }
+
+    interruptions.push(Interruption { at: line.at, act, words: line.words })
+  }
+
+  Afternoon { beginning, interruptions, arrival }
+}

@@ -1,0 +1,53 @@
+import ./clock { hour, minute }
+
+test "reads each kind of line, in any order" {
+  text =
+    "# Sunday\r\n4:00 arrive Mei!\n\n2:50  Linger 7m  The   rain.\n2:20 pm hurry\n1:00 begin Go."
+  expect parse(text) == Afternoon {
+    beginning: Memory { at: 13 * hour, words: "Go." },
+    interruptions: [
+      Interruption { at: 14 * hour + 20 * minute, act: :hurry, words: "A bus stops outside." },
+      Interruption { at: 14 * hour + 50 * minute, act: :linger(7), words: "The rain." },
+    ],
+    arrival: Memory { at: 16 * hour, words: "Mei!" },
+  }
+}
+
+test "words aren't mistaken for a length" {
+  words = each("Mum rings", "warm rain", "3 crows land", "m")
+  expect parse("3:00 linger {words}").interruptions
+    == [Interruption { at: 15 * hour, act: :linger(10), words }]
+}
+
+test "she begins in good time if the file doesn't say when" {
+  expect parse("").beginning.at == 14 * hour
+  expect parse("3:20 bump").beginning.at == 15 * hour
+  expect parse("3:20 bump\n4:00 arrive").beginning.at == 14 * hour
+}
+
+test "a bad line is refused by its number" {
+  (text, number, problem) = each(
+    ("\nsoon hurry", 2, Problem.bad_time),
+    ("2:00", 1, Problem.bad_act),
+    ("2:00 dance", 1, Problem.bad_act),
+    ("2:00 linger 0m", 1, Problem.bad_minutes),
+    ("2:00 linger 361m", 1, Problem.bad_minutes),
+    ("2:00 linger 2.5m", 1, Problem.bad_minutes),
+    ("2:00 linger 99999999999999999999m", 1, Problem.bad_minutes),
+    ("2:00 begin\n2:10 begin", 2, Problem.repeated),
+    ("2:00 begin\n1:59 wait", 2, Problem.before_begin),
+    ("2:00 begin\n1:00 arrive", 2, Problem.before_begin),
+    ("4:01 wait\n4:00 arrive", 1, Problem.after_arrive),
+  )
+  expect parse(text) fails BadLine { number, problem }
+}
+
+test "eight stripes can be marked, and no more" {
+  full = "2:00 hurry\n".repeat(3) + "3:00 wait\n".repeat(2)
+  expect parse(full).interruptions.size == 5
+  expect parse(full + "3:30 bump") fails BadLine { number: 6, problem: :no_stripe_left }
+}
+
+test "any text is read or refused" (before: Text, after: Text) {
+  _ = parse("{before}2:00 linger {after}") catch _ { return }
+}
