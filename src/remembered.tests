@@ -1,0 +1,26 @@
+// Generates afternoons for other tests, as the text that a user would write.
+import ./clock
+
+pub table Trouble | act: Str     | stripes: Int {
+  wait            | "wait"       | 1
+  hurry           | "hurry"      | 2
+  glance          | "linger 1m"  | 1
+  linger          | "linger 12m" | 1
+  bump            | "bump"       | 1
+}
+
+// An interruption, and how many minutes after the one before it comes.
+pub data Step { trouble: Trouble, gap: Gap }
+pub type Gap = Int where 0 <= it <= 45
+pub type Steps = List<Step> where it.sum(step => step.trouble.stripes) <= 8
+
+// The afternoon begins at 1:00, and each moment's words are "moment" and its position.
+pub fn text(steps: [Step]) -> Text {
+  var lines = "1:00 begin first\n", time = 13 * clock.hour
+  for at, step in steps {
+    time += step.gap * clock.minute
+    lines.add("{clock.show(time)} {step.trouble.act} moment {at}\n")
+  }
+
+  lines
+}
