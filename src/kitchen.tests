@@ -1,0 +1,63 @@
+import ./clock
+import ./peel
+import ./remembered { Steps }
+import ./tin { width }
+
+fn cooked(text: Str) -> Day { cook(afternoon.parse(text), 1) }
+
+fn set_stripes(tin: Tin, x: Int) -> List<Int> {
+  tin.columns[x].cells[..tin.columns[x].set_count].map(cell => Int(cell.stripe))
+}
+
+test "an undisturbed afternoon gives nine level stripes, which all peel" {
+  day = cooked("")
+  for x in 0..width {
+    expect set_stripes(day.cake, x) == List.filled_by(90, y => y / 10)
+  }
+
+  expect peel.pieces(day.cake).size == 9
+}
+
+test "moments with room between them happen on time" {
+  day = cooked("2:00 begin\n2:15 hurry a\n2:40 linger 15m b\n3:00 bump c\n5:00 arrive")
+  remembered_pours = day.pours.filter(pour => pour.turn.words.size == 1)
+  expect remembered_pours.map(pour => clock.show(pour.time))
+    == ["2:11 pm", "2:15 pm", "2:40 pm", "3:00 pm"]
+  expect clock.show(day.arrival.at) == "5:00 pm"
+}
+
+test "a hurried stripe has set at the walls, and is stuck in the middle" {
+  day = cooked("2:00 begin\n2:15 hurry")
+  heights = day.cake.beds[2].heights
+  expect heights[0] == 20 and heights[width / 2] is none and heights[width - 1] == 20
+}
+
+test "the rules hold through any afternoon" (steps: Steps, seed: u8) {
+  set_time_limit(120s)
+  day = cook(afternoon.parse(remembered.text(steps)), seed)
+  expect day.cake.has_set()
+
+  // What has set in one scene is still there in the next.
+  for at in 1..day.scenes.size {
+    expect day.scenes[at].time > day.scenes[at - 1].time
+    for x in 0..width {
+      before = set_stripes(day.scenes[at - 1].steamer.tin, x)
+      expect set_stripes(day.scenes[at].steamer.tin, x).first_items(before.size) == before
+    }
+  }
+
+  // Each piece holds a full ladle of each of its stripes, and nothing else.
+  for piece in peel.pieces(day.cake) {
+    var counts = [0; 9]
+    for x in 0..width {
+      for cell in piece.cells(day.cake, x) { counts[cell.stripe] += 1 }
+    }
+
+    for stripe, count in counts {
+      expect count == if piece.lowest <= stripe <= piece.highest { 1440 } else { 0 }
+    }
+  }
+
+  // Only a hurry sticks two stripes together.
+  expect peel.pieces(day.cake).size == 9 - steps.count(step => step.trouble == :hurry)
+}
