@@ -19,15 +19,22 @@ data Options {
 
 Options is cli.Cli { afternoon as "AFTERNOON" }
 
+type NotText {}
+
 fn read_afternoon(file: cli.FileOrDash?) -> Text {
   named = file else return saturday
-  if named.path() is some(path) { return io.read_text(path) }
-  io.read_stdin().into_text() else fail io.error("standard input", :not_utf8)
+  io.reader_or_stdin(named.path()).read_all().into_text() else fail NotText {}
 }
 
 fn main() -> u8 {
   options = cli.read<Options>(program) catch e { return cli.report(e) }
-  text = read_afternoon(options.afternoon) catch e { return io.report(2, "nine-stripes: {e}") }
+  text = read_afternoon(options.afternoon) catch e {
+    return match e {
+      io.Error(reason) => io.report(2, "nine-stripes: {reason}")
+      NotText(_) => io.report(1, "nine-stripes: the afternoon isn't UTF-8 text")
+    }
+  }
+
   remembered = afternoon.parse(text) catch e {
     return io.report(1, "nine-stripes: line {e.number}: {system.unquoted_line(e.problem.message)}")
   }

@@ -21,6 +21,9 @@ test "an afternoon that can't be read or understood is refused" with scenarios {
       stderr: "nine-stripes: \"missing\": no such file or folder\n",
     }
 
+    write_file("latin", [u8(0xe9)])
+    expect run_command("latin")
+      == CommandResult { exit_code: 1, stderr: "nine-stripes: the afternoon isn't UTF-8 text\n" }
     expect run_command("-", input: "\nlater hurry") == CommandResult {
       exit_code: 1,
       stderr: "nine-stripes: line 2: start with a time, such as 2:40 or 11:30am\n",
