@@ -14,7 +14,7 @@ fn through_surface(x: Int) -> Int {
 }
 
 // Starch starts to gel at this temperature, and cooks faster the further it is above it.
-const gel_heat = 68 * degree
+pub const gel_heat = 68 * degree
 const cooking_per_degree = 600
 
 // Returns the heat that comes in at one side of a cell in a second, times 1000.

@@ -1,10 +1,12 @@
-// The command: reads an afternoon, cooks it, and tells it backward.
+// The command: reads an afternoon, cooks it, draws it, and tells it backward.
 import cli
 import io
 import printf
 import system
 import ./afternoon { BadLine }
-import ./kitchen
+import ./frames
+import ./kitchen { Day }
+import ./packet
 import ./story
 
 const program = "nine-stripes"
@@ -14,16 +16,34 @@ const saturday: Str = embed "../afternoons/saturday.txt"
 data Options {
   // lines such as "2:40 hurry A bus stops outside." (- for standard input)
   afternoon: cli.FileOrDash?,
-  seed: Int = 9,  // changes how the batter swirls, and where the drips fall
+  out: cli.File?,  // save the pictures in this folder
+  seed: Int = 9,   // changes how the batter swirls, and where the drips fall
 }
 
-Options is cli.Cli { afternoon as "AFTERNOON" }
+Options is cli.Cli { afternoon as "AFTERNOON", out as "-o --out FOLDER" }
 
 type NotText {}
 
 fn read_afternoon(file: cli.FileOrDash?) -> Text {
   named = file else return saturday
   io.reader_or_stdin(named.path()).read_all().into_text() else fail NotText {}
+}
+
+fn frame_path(folder: Path, number: Int) -> Path { "{folder}/frame-{number.zero_pad(3)}.svg" }
+
+fn save_pictures(folder: Path, day: Day) {
+  io.make_folders(folder)
+  pictures = frames.all(day)
+  for at, picture in pictures {
+    io.save(frame_path(folder, at + 1), packet.document(picture), durable: false)
+  }
+
+  // The last frames of a longer afternoon would seem to be the end of this one.
+  var leftover = pictures.size + 1
+  while io.exists(frame_path(folder, leftover)) {
+    io.remove(frame_path(folder, leftover), durable: false)
+    leftover += 1
+  }
 }
 
 fn main() -> u8 {
@@ -40,6 +60,10 @@ fn main() -> u8 {
   }
 
   day = kitchen.cook(remembered, options.seed)
+  if options.out is some(folder) {
+    save_pictures(folder.path(), day) catch e { return io.report(3, "nine-stripes: {e}") }
+  }
+
   for line in story.tell(day) { Console.print(printf.replace_control_chars(line)) }
   0
 }

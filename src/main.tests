@@ -1,5 +1,5 @@
 // These tests run the real main on a simulated machine.
-import server/scenarios { CommandResult, run_command, write_file }
+import server/scenarios { CommandResult, read_file, run_command, write_file }
 
 fn with_tool(scene: fn()) { scenarios.run(main, autostart: false, scene) }
 
@@ -28,5 +28,28 @@ test "an afternoon that can't be read or understood is refused" with scenarios {
       exit_code: 1,
       stderr: "nine-stripes: line 2: start with a time, such as 2:40 or 11:30am\n",
     }
+  })
+}
+
+test "it saves numbered frames, and clears only those left from a longer afternoon" with scenarios {
+  set_time_limit(120s)
+  with_tool(() => {
+    for number in 1..=400 { write_file("out/frame-{number.zero_pad(3)}.svg", "old") }
+    write_file("out/letter.txt", "mine")
+    expect run_command("--out out").exit_code == 0
+    expect read_file("out/frame-001.svg") is some(svg) and svg.contains("sow thinly, wait")
+    for number in 1..=400 {
+      expect read_file("out/frame-{number.zero_pad(3)}.svg") != "old"
+    }
+
+    expect read_file("out/letter.txt") == "mine"
+  })
+}
+
+test "it says so if the pictures can't be saved" with scenarios {
+  with_tool(() => {
+    write_file("taken", "")
+    result = run_command("-o taken")
+    expect result.exit_code == 3 and result.stdout == "" and result.stderr.contains("taken")
   })
 }

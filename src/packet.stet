@@ -5,6 +5,7 @@ import ./lettering { Area }
 import ./tin { Color }
 
 const paper: Html = embed "art/paper.svg"
+const diagram_parts: Html = embed "art/diagram.svg"
 
 pub table paint(color: Color) -> Str {
   :pink  => "#df8f9b"
@@ -61,7 +62,7 @@ pub fn document(content: Html) -> Text {
   page: Html = """
     <svg xmlns='http://www.w3.org/2000/svg' viewBox='0 0 840 1200' fill='#57432f'
       font-family="Georgia, 'Liberation Serif', 'Times New Roman', serif">
-    {paper}{border()}<g clip-path='url(#panel)'>{content}</g>{wear()}
+    {paper}{diagram_parts}{border()}<g clip-path='url(#panel)'>{content}</g>{wear()}
     </svg>
     """
   page.xml()
