@@ -4,6 +4,7 @@ import ./clock
 import ./diagram
 import ./kitchen { Day, Scene }
 import ./packet
+import ./room
 import ./story
 import ./tin { Place, Tin, degree, width }
 
@@ -28,8 +29,12 @@ fn steaming(day: Day, scene: Scene) -> Html {
     turn.words
   }
 
+  // A bus or a knock holds her for two minutes, and then she's back at the stove.
+  is_fresh = scene.time < day.pours[stripe].time + 2 * clock.minute
+  manner = if is_fresh { turn.manner } else { :patient }
   heading = "{clock.show(scene.time)} · {story.stripe_name(stripe)}"
   """
+    {room.draw(scene.time, room.pose_while(scene.doing, manner), manner == :rushed)}
     {diagram.ruler()}{diagram.sowing_times(day.pours[..stripe + 1])}{diagram.draw(scene)}
     {packet.caption(heading, words, progress(scene))}
     """
