@@ -96,7 +96,7 @@ fn draw_lid(cover: Lid, steamer: Steamer) -> Html {
 }
 
 fn draw_ladle(steamer: Steamer) -> Html {
-  x = page_x(steamer.spout())
+  x = page_x(steamer.spout() - 3)
   landing = page_y(steamer.tin.height(steamer.spout() - 3))
   paint = packet.paint(color_of(steamer.tin.beds.size - 1))
   """

@@ -5,7 +5,7 @@ import ./tin { Place, Tin, fully_cooked, width }
 const thick = fully_cooked / 6
 
 // How many cells can run off one column in a second.
-const moves_per_second = 6
+const moves_per_second = 2
 
 pub fn is_runny(tin: Tin, place: Place) -> Bool {
   tin.is_wet(place) and tin.cell(place).cooked < thick

@@ -9,13 +9,13 @@ fn heap(x: Int, count: Int) -> Tin {
 
 test "a heap finds its level, wherever it's dropped" (x: Spot) {
   var tin = heap(x, 2 * width)
-  for _ in 0..120 { spread(edit tin, 0) }
+  for _ in 0..720 / moves_per_second { spread(edit tin, 0) }
   expect tin.columns.all(column => column.cells.size == 2)
 }
 
 test "in a tilted tin, batter gathers at the low end" {
   var tin = heap(width / 2, 6 * width)
-  for _ in 0..240 { spread(edit tin, 8) }
+  for _ in 0..1440 / moves_per_second { spread(edit tin, 8) }
   expect tin.height(0) == 10 and tin.height(width / 2 - 1) == 6 and tin.height(width - 1) == 2
 }
 
