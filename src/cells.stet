@@ -32,33 +32,35 @@ fn cover(rows: Int, is_chosen: fn(Place) -> Bool) -> Text {
   path
 }
 
-fn outline(tin: Tin) -> Text {
+fn outline(heights: [Int]) -> Text {
   var path = "M0 0"
-  for x in 0..width {
-    if x == 0 or tin.height(x) != tin.height(x - 1) { path.add("H{x}V{tin.height(x)}") }
+  for x, height in heights {
+    if x == 0 or height != heights[x - 1] { path.add("H{x}V{height}") }
   }
 
   path + "H{width}V0z"
 }
 
-pub fn draw(tin: Tin, puddles: Puddles) -> Html {
+// Draws each column of the tin up to the height that's given for it.
+pub fn draw(tin: Tin, puddles: Puddles, height_at: fn(Int) -> Int) -> Html {
+  heights = List.filled_by(width, height_at)
   var rows = 0
-  for x in 0..width { rows = max(rows, tin.height(x) + puddles.depths[x]) }
+  for x in 0..width { rows = max(rows, heights[x] + puddles.depths[x]) }
 
   var colors = List<Html>()
   for color in Color.all {
-    path = cover(rows, at => at.y < tin.height(at.x) and color_of(tin.cell(at).stripe) == color)
+    path = cover(rows, at => at.y < heights[at.x] and color_of(tin.cell(at).stripe) == color)
     colors.push("<path fill='{packet.paint(color)}' d='{path}'/>")
   }
 
   cool = cover(rows, at => tin.is_wet(at) and tin.cell(at).heat < gel_heat)
   hot = cover(rows, at => tin.is_wet(at) and tin.cell(at).heat >= gel_heat)
-  wet = cover(rows, at => 0 <= at.y - tin.height(at.x) < puddles.depths[at.x])
+  wet = cover(rows, at => 0 <= at.y - heights[at.x] < puddles.depths[at.x])
   """
     <g transform='translate({left} {floor}) scale({cell_size} -{cell_size})'>
     <g shape-rendering='crispEdges'>{colors}<path fill='#8fb4c6' d='{wet}'/></g>
     <path fill='url(#cool)' d='{cool}'/><path fill='url(#hot)' d='{hot}'/>
-    <path fill='url(#grid)' stroke='#57432f' stroke-width='.3' d='{outline(tin)}'/>
+    <path fill='url(#grid)' stroke='#57432f' stroke-width='.3' d='{outline(heights)}'/>
     </g>
     """
 }

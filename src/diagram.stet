@@ -125,13 +125,14 @@ pub fn draw(scene: Scene) -> Html {
   angle = -F64(steamer.tilt).atan2(F64(width)).to_degrees()
   above: Html = if steamer.lid is some(cover) { draw_lid(cover, steamer) } else { "" }
   ladle: Html = if steamer.is_pouring() { draw_ladle(steamer) } else { "" }
+  batter = cells.draw(steamer.tin, steamer.puddles, x => steamer.tin.height(x))
   walls = "M{page_x(0) - 3} {rim}V{floor + 3}H{page_x(width) + 3}V{rim}"
   """
     {stove(scene)}
     <g transform='rotate({angle.to_fixed(1)} 420 640)'>
     <path d='{walls}' fill='#d9c9a3' fill-opacity='.55'/>
     <path d='{furrows()}' stroke='#8a744e' stroke-dasharray='2 6'/>
-    {steam(scene)}{ladle}{cells.draw(steamer.tin, steamer.puddles)}
+    {steam(scene)}{ladle}{batter}
     <path d='{walls}' fill='none' stroke='#6f6656' stroke-width='6' stroke-linejoin='round' stroke-linecap='round'/>
     </g>{above}<use href='#key'/>
     """

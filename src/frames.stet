@@ -4,9 +4,11 @@ import ./clock
 import ./diagram
 import ./kitchen { Day, Scene }
 import ./packet
+import ./peel { Piece }
 import ./room
+import ./slice
 import ./story
-import ./tin { Place, Tin, degree, width }
+import ./tin { Place, Stripe, degree, stripe_count, width }
 
 // How the newest batter is getting on.
 fn progress(scene: Scene) -> Text {
@@ -40,4 +42,36 @@ fn steaming(day: Day, scene: Scene) -> Html {
     """
 }
 
-pub fn all(day: Day) -> List<Html> { day.scenes.map(scene => steaming(day, scene)) }
+fn arrival(day: Day) -> Html {
+  """
+    {room.draw(day.arrival.at, :with_child, true)}
+    {diagram.ruler()}{diagram.sowing_times(day.pours)}
+    {slice.on_plate(day.cake, stripe_count)}{slice.hand(690.0, 420.0, -14.0)}
+    {packet.caption("{clock.show(day.arrival.at)} · harvest", day.arrival.words, "Lift from the top.")}
+    """
+}
+
+// The kitchen goes back to the stripe's moment, a little faded, while the hand lifts it.
+fn peeling(day: Day, piece: Piece, stripe: Stripe, percent: Int) -> Html {
+  caption = story.caption(day, stripe)
+  pose = room.pose_for(day.pours[stripe].turn.manner)
+  heading = "{clock.show(caption.time)} · {story.stripe_name(stripe)}"
+  """
+    <g opacity='.6'>{room.draw(caption.time, pose, pose == :running)}</g>
+    {diagram.ruler()}{diagram.sowing_times(day.pours[..piece.lowest])}
+    {slice.peeling(day.cake, piece, percent)}{packet.caption(heading, caption.words, caption.mark)}
+    """
+}
+
+pub fn all(day: Day) -> List<Html> {
+  var frames = day.scenes.map(scene => steaming(day, scene))
+  frames.push(arrival(day))
+  for piece in peel.pieces(day.cake) {
+    for percent in [25, 60] { frames.push(peeling(day, piece, piece.highest, percent)) }
+    for stripe in reverse piece.lowest..=piece.highest {
+      frames.push(peeling(day, piece, stripe, 100))
+    }
+  }
+
+  frames
+}

@@ -7,6 +7,7 @@ import ./tin { Color }
 const paper: Html = embed "art/paper.svg"
 const diagram_parts: Html = embed "art/diagram.svg"
 const room_parts: Html = embed "art/room.svg"
+const hand_parts: Html = embed "art/hand.svg"
 
 pub table paint(color: Color) -> Str {
   :pink  => "#df8f9b"
@@ -63,7 +64,7 @@ pub fn document(content: Html) -> Text {
   page: Html = """
     <svg xmlns='http://www.w3.org/2000/svg' viewBox='0 0 840 1200' fill='#57432f'
       font-family="Georgia, 'Liberation Serif', 'Times New Roman', serif">
-    {paper}{diagram_parts}{room_parts}{border()}
+    {paper}{diagram_parts}{room_parts}{hand_parts}{border()}
     <g clip-path='url(#panel)'>{content}</g>{wear()}
     </svg>
     """
