@@ -2,6 +2,7 @@
 import markup
 import ./clock
 import ./diagram
+import ./harvest
 import ./kitchen { Day, Scene }
 import ./packet
 import ./peel { Piece }
@@ -73,5 +74,6 @@ pub fn all(day: Day) -> List<Html> {
     }
   }
 
+  frames.push(harvest.draw(day))
   frames
 }

@@ -114,6 +114,11 @@ fn draw_piece(cake: Tin, piece: Piece, curl: Curl, gapes: fn(Int) -> Bool) -> Ht
   "{ink}{colors}"
 }
 
+// Draws a piece where it lay in the cake, with its flaps hanging open.
+pub fn laid_out(cake: Tin, piece: Piece) -> Html {
+  draw_piece(cake, piece, Curl { hinge: width, base: 0, curvature: 0.0, clearance: 0 }, _ => true)
+}
+
 pub fn on_plate(cake: Tin, stripes: Int) -> Html {
   rest = cells.draw(cake, Puddles.new(), x => height_under(cake, stripes, x))
   "<use href='#plate'/>{rest}"
