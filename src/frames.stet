@@ -2,6 +2,7 @@
 import markup
 import ./clock
 import ./diagram
+import ./film { Frame }
 import ./harvest
 import ./kitchen { Day, Scene }
 import ./packet
@@ -64,16 +65,30 @@ fn peeling(day: Day, piece: Piece, stripe: Stripe, percent: Int) -> Html {
     """
 }
 
-pub fn all(day: Day) -> List<Html> {
-  var frames = day.scenes.map(scene => steaming(day, scene))
-  frames.push(arrival(day))
+// How long a frame stays in the film, in tenths of a second.
+const glimpse = 5
+const pause = 14
+const time_to_read = 40
+const time_to_linger = 150
+
+pub fn all(day: Day) -> List<Frame> {
+  var frames = List<Frame>()
+  for scene in day.scenes {
+    tenths = if scene.steamer.tin.has_set() { pause } else { glimpse }
+    frames.push(Frame { picture: steaming(day, scene), tenths })
+  }
+
+  frames.push(Frame { picture: arrival(day), tenths: time_to_read })
   for piece in peel.pieces(day.cake) {
-    for percent in [25, 60] { frames.push(peeling(day, piece, piece.highest, percent)) }
+    for percent in [25, 60] {
+      frames.push(Frame { picture: peeling(day, piece, piece.highest, percent), tenths: glimpse })
+    }
+
     for stripe in reverse piece.lowest..=piece.highest {
-      frames.push(peeling(day, piece, stripe, 100))
+      frames.push(Frame { picture: peeling(day, piece, stripe, 100), tenths: time_to_read })
     }
   }
 
-  frames.push(harvest.draw(day))
+  frames.push(Frame { picture: harvest.draw(day), tenths: time_to_linger })
   frames
 }

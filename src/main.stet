@@ -4,6 +4,7 @@ import io
 import printf
 import system
 import ./afternoon { BadLine }
+import ./film
 import ./frames
 import ./kitchen { Day }
 import ./packet
@@ -34,9 +35,11 @@ fn frame_path(folder: Path, number: Int) -> Path { "{folder}/frame-{number.zero_
 fn save_pictures(folder: Path, day: Day) {
   io.make_folders(folder)
   pictures = frames.all(day)
-  for at, picture in pictures {
-    io.save(frame_path(folder, at + 1), packet.document(picture), durable: false)
+  for at, frame in pictures {
+    io.save(frame_path(folder, at + 1), packet.document(frame.picture), durable: false)
   }
+
+  io.save("{folder}/afternoon.svg", packet.document(film.play(pictures)), durable: false)
 
   // The last frames of a longer afternoon would seem to be the end of this one.
   var leftover = pictures.size + 1

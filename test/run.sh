@@ -2,8 +2,22 @@
 # Runs the built program, $PROGRAM, in an empty folder.
 set -eu
 
-"$PROGRAM" > story
+"$PROGRAM" --out first > story
 grep -q 'Marbled with' story
 grep -q 'Drips from the lid' story
 grep -q 'Set on a slant' story
 tail -2 story | grep -q 'She pours the first pink'
+
+# The film has every frame.
+test "$(grep -o '<animate ' first/afternoon.svg | wc -l)" -eq "$(ls first/frame-*.svg | wc -l)"
+
+# The same seed gives the same pictures, and another gives others.
+"$PROGRAM" --out again > /dev/null
+diff -r first again
+"$PROGRAM" --out other --seed 10 > /dev/null
+if cmp -s first/afternoon.svg other/afternoon.svg; then exit 1; fi
+
+# Every picture is well-formed XML, whatever is in my words.
+printf '2:00 hurry </text> & "<b>" ]]> \001 \357\277\277\n' | "$PROGRAM" - --out odd > /dev/null
+python3 -c 'import sys, xml.dom.minidom as dom; [dom.parse(name) for name in sys.argv[1:]]' \
+  first/afternoon.svg odd/*.svg

@@ -1,6 +1,6 @@
 <defs>
   <g id="hand" stroke-linecap="round" stroke-linejoin="round" fill="none">
-    <path d="M44-26Q36-50 14-50M56-22Q54-52 34-57M40-20Q22-40-6-33" stroke="#57432f" stroke-width="17"/>
+    <path d="M56-22Q54-52 34-57" stroke="#57432f" stroke-width="17"/>
     <path d="M56-22Q54-52 34-57" stroke="#d9ab82" stroke-width="14"/>
     <path d="M44-26Q36-50 14-50" stroke="#57432f" stroke-width="17"/><path d="M44-26Q36-50 14-50" stroke="#e2b78f" stroke-width="14"/>
     <path d="M40-20Q20-42-12-27M44 6Q20 22-10 10" stroke="#57432f" stroke-width="19"/>
