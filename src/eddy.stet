@@ -1,7 +1,7 @@
 // The swirls that a ladle's current breaks into. Every pour makes them, but they only show if
 // there's a second color still wet enough to be caught up.
 import random
-import ./tin { Place, Tin, width }
+import ./tin { Place, Tin, only_stirred, width }
 
 // An eddy is this many times wider than it's tall, since the batter is shallow.
 const stretch = 1.55
@@ -53,6 +53,8 @@ pub fn Eddy.is_spent(self) -> Bool { @age >= spin_seconds }
 
 // Turns for one second. The current goes round any cell that has set.
 pub fn Eddy.turn(edit self, edit tin: Tin) {
+  claim only_stirred(old tin, tin)
+
   for radius in 1..@radius {
     var places = ring(@center, radius).filter(place => tin.is_wet(place))
     if not @is_clockwise { places.reverse() }

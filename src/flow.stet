@@ -1,5 +1,5 @@
 // How batter runs downhill.
-import ./tin { Place, Tin, fully_cooked, width }
+import ./tin { Place, Tin, fully_cooked, only_stirred, width }
 
 // Batter that has cooked this far is too thick to run, though it can still be dented.
 const thick = fully_cooked / 6
@@ -32,6 +32,8 @@ fn find_hollow(tin: Tin, tilt: Int, x: Int, direction: Int) -> Int? {
 }
 
 fn run_downhill(edit tin: Tin, tilt: Int, x: Int, first_direction: Int) {
+  claim only_stirred(old tin, tin)
+
   if not is_runny_on_top(tin, x) { return }
   ahead = find_hollow(tin, tilt, x, first_direction)
   behind = find_hollow(tin, tilt, x, -first_direction)
@@ -46,6 +48,8 @@ fn run_downhill(edit tin: Tin, tilt: Int, x: Int, first_direction: Int) {
 
 // Lets the batter spread for one second, with the tin's right end `tilt` cells above its left.
 pub fn spread(edit tin: Tin, tilt: Int) {
+  claim only_stirred(old tin, tin)
+
   // The sweeps go in both directions, so that the batter favors neither wall.
   for _ in 0..moves_per_second / 2 {
     for x in 0..width { run_downhill(edit tin, tilt, x, -1) }

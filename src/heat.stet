@@ -1,5 +1,5 @@
 // How heat passes from the steam through the cells, and cooks them.
-import ./tin { Heat, Place, Tin, degree, fully_cooked, width }
+import ./tin { Heat, Place, Tin, degree, fully_cooked, only_stirred, width }
 
 // The share of a difference in temperature that crosses a cell's side in a second, in thousandths.
 // A cell has four sides, so none of these may be over 250.
@@ -34,6 +34,8 @@ fn next_heat(tin: Tin, air: Heat, x: Int, y: Int) -> Heat {
 
 // Warms or cools the tin for one second, in air or steam that's at the temperature `air`.
 pub fn conduct(edit tin: Tin, air: Heat) {
+  claim only_stirred(old tin, tin)
+
   var heats = List<Heat>()
   for x in 0..width {
     for y in 0..tin.height(x) { heats.push(next_heat(tin, air, x, y)) }

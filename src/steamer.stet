@@ -5,7 +5,7 @@ import ./eddy { Eddy }
 import ./flow
 import ./heat
 import ./lid { Lid }
-import ./tin { Heat, Tin, degree, room_heat, steam_heat, width }
+import ./tin { Heat, Tin, degree, keeps_batter, keeps_set_cells, room_heat, steam_heat, width }
 import ./water { Puddles }
 
 // A ladle holds enough to cover the tin this many cells deep.
@@ -31,6 +31,10 @@ pub type Steamer {
   eddies: List<Eddy> = [],
   rng: random.Rng,
 }
+  // The tin's rules hold over whole seconds too, so nothing swaps one tin for another.
+  claim every method { keeps_set_cells(old @tin, @tin) }
+  claim every method { old @is_pouring() or keeps_batter(old @tin, @tin) }
+  claim every method except [tip_ladle] { @tin.beds == old @tin.beds }
 
 pub fn Steamer.new(seed: Int) -> Steamer { Steamer { rng: random.new(seed) } }
 
@@ -51,6 +55,8 @@ fn Steamer.uncover(edit self) {
 // Begins to pour the next stripe. The lid goes back on when the ladle is empty.
 pub fn Steamer.tip_ladle(edit self) {
   require not @is_pouring()
+  claim @tin.beds.size == (old @tin).beds.size + 1
+  claim @tin.beds[..@tin.beds.size - 1] == (old @tin).beds
 
   @uncover()
   @tin.begin_stripe()
@@ -73,6 +79,8 @@ fn Steamer.air(self) -> Heat {
 }
 
 fn Steamer.pour(edit self) {
+  require @is_pouring()
+
   left_edge = @spout() - stream_width / 2
   for drop in 0..cells_per_second { @tin.add(left_edge + drop % stream_width) }
   @seconds_to_pour -= 1

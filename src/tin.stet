@@ -97,6 +97,11 @@ pub spec fn keeps_batter(before: Tin, after: Tin) -> Bool {
   every stripe in 0..stripe_count { amount(after, stripe) == amount(before, stripe) }
 }
 
+// All that the flow, the heat and the water may do: move and cook the batter that's still wet.
+pub spec fn only_stirred(before: Tin, after: Tin) -> Bool {
+  keeps_set_cells(before, after) and keeps_batter(before, after) and after.beds == before.beds
+}
+
 pub fn Tin.new() -> Tin { Tin { columns: [Column {}; width], beds: [] } }
 
 pub fn Tin.height(self, x: Int) -> Int { @columns[x].cells.size }

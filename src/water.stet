@@ -1,6 +1,6 @@
 // What a drop does when it lands, and where its water goes.
 import random
-import ./tin { Place, Tin, width }
+import ./tin { Place, Tin, only_stirred, width }
 
 const cells_per_drop = 8
 
@@ -35,6 +35,8 @@ fn landing(tin: Tin, x: Int, side: Int) -> Int? {
 // Throws wet batter from under a drop out to a rim on each side. Set batter doesn't give, and runny
 // batter will flow back, so the dent lasts only in batter that's thickening.
 fn dent(edit tin: Tin, x: Int) {
+  claim only_stirred(old tin, tin)
+
   for (offset, side) in crater {
     from = Place { x: x + offset, y: tin.height(x + offset) - 1 }
     if tin.is_wet(from) and landing(tin, x, side) is some(to) { tin.slide(from.x, to) }
