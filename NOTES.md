@@ -18,3 +18,24 @@
    captioned with the moment that marked it.
 6. Every moment that I supply gets a stripe, in my own words, or I'm told why it can't.
 7. The same afternoon and seed always give the same pictures.
+
+## Other rules that a user would notice
+- A time from 1:00 to 11:59 is after noon unless it says am. `14:40` works too.
+- Lines can be in any order, and ties keep theirs. Blank lines and those that start with # are
+  skipped. A file named `-` is standard input.
+- A moment before `begin` or after `arrive` is refused, and so is a second of either.
+- Without `begin`, she starts twenty minutes before the first interruption, or two hours before
+  `arrive` if that's earlier. With no lines at all, she starts at 2:00.
+- She pours a ladle at each moment's time. If she's still busy with the stripe before, which takes
+  five to eight minutes to set, or longer if it's marbled, the moment waits its turn, and its caption
+  has the later time.
+- A hurry pours on a stripe that's three and a half minutes old. Both stripes get its caption.
+- She lingers for 1 to 360 minutes, which is noon to six. One minute is too short for the lid to drip.
+- Before each pour she blots the water and straightens the tin, so the next stripe fills any pits or
+  slant. Knocks tip the tin one way on odd stripes and the other way on even ones.
+- Her own small events go in the longest lulls, or last if no lull has room.
+- The child comes no sooner than twenty minutes after the last stripe is done, when the cake has cooled.
+- A long caption is set in smaller type to fit the packet, however small. The printed captions are
+  whole, with control characters replaced.
+- Saving replaces `afternoon.svg` and the numbered frames in the folder, and removes the frames that
+  follow on from an earlier, longer run. It touches nothing else there.
