@@ -35,6 +35,8 @@
   slant. Knocks tip the tin one way on odd stripes and the other way on even ones.
 - Her own small events go in the longest lulls, or last if no lull has room.
 - The child comes no sooner than twenty minutes after the last stripe is done, when the cake has cooled.
+- A piece that's free hangs clear of the cake, flaps and all. While it's still bending out of a pit,
+  it can pass in front of a few cells of the pit's rim.
 - A long caption is set in smaller type to fit the packet, however small. The printed captions are
   whole, with control characters replaced.
 - Saving replaces `afternoon.svg` and the numbered frames in the folder, and removes the frames that

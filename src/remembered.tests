@@ -24,3 +24,16 @@ pub fn text(steps: [Step]) -> Text {
 
   lines
 }
+
+// An afternoon with every kind of mark, and its own words for each stripe. The knocks tip the tin
+// opposite ways, and the second hurry is on a slant.
+pub const eventful: Str = """
+  1:00 begin First.
+  1:10 linger 8m Window.
+  1:20 bump Elbow.
+  1:35 hurry Bus.
+  1:50 bump Dog.
+  2:05 hurry Taxi.
+  2:20 wait Cups.
+  3:00 arrive Child.
+  """

@@ -14,6 +14,11 @@ const most_lift = 46
 // Where a flap has parted from the stripe above, it hangs this many cells lower for each column.
 const droop = 0.45
 
+// A piece that's free is held this many cells above the cake. A flap must hang less than that, or
+// it would seem to be stuck to the stripe below.
+const free_clearance = 6
+const most_sag = F64(free_clearance - 1)
+
 // A piece that's curled up from its right end. Columns left of `hinge` lie flat. Beyond it, the row
 // at height `base` bends by `curvature` radians for each column. Once it's free, all of it is
 // raised by `clearance` cells.
@@ -42,7 +47,7 @@ fn Curl.corner(self, x: Int, y: F64) -> Text {
 // Returns the curl of a piece when `percent` of its length has been lifted.
 fn curl_of(piece: Piece, percent: Int) -> Curl {
   length = width * percent / 100
-  clearance = if percent == 100 { 6 } else { 0 }
+  clearance = if percent == 100 { free_clearance } else { 0 }
   headroom = min(ceiling - (piece.highest + 1) * ladle_depth, most_lift) - clearance
   lift = F64(headroom) * (0.25 + F64(percent) / 133.0)
   Curl {
@@ -69,7 +74,7 @@ fn sag(cake: Tin, piece: Piece, x: Int, y: Int) -> F64 {
     }
   }
 
-  total
+  min(total, most_sag)
 }
 
 // Cells that are one above another in a column, have one color and hang together.
