@@ -45,9 +45,11 @@ fn Shape.covers(self, point: Point) -> Bool {
   wedges.all(wedge => wedge > 0.0) or wedges.all(wedge => wedge < 0.0)
 }
 
-// `words` has each line of type, in order. `tiles` lists the shapes near each part of the page.
+data Line { y: F64, words: Text }
+
+// `tiles` lists the shapes near each part of the page.
 pub type View {
-  pub readonly words: List<Text> = [],
+  lines: List<Line> = [],
   shapes: List<Shape> = [],
   tiles: Map<(Int, Int), List<Int>> = Map(),
 }
@@ -85,6 +87,12 @@ pub fn View.area(self, color: Color) -> F64 {
   }
 
   total / 16.0
+}
+
+// Returns the lines of type in a band across the page, from the top down.
+pub fn View.lines_between(self, top: Int, bottom: Int) -> List<Text> {
+  inside = @lines.filter(line => F64(top) <= line.y < F64(bottom))
+  inside.sorted_by(line => line.y).map(line => line.words)
 }
 
 fn attribute(tag: Str, name: Str) -> Str? { (try tag.cut_text(" {name}='").1).cut('\'').0 }
@@ -137,7 +145,8 @@ pub fn look(picture: Html) -> View {
     if tag.starts_with("g") { transforms.push(attribute(tag, "transform") else "") }
     if tag == "/g" { _ = transforms.pop() }
     if tag.starts_with("text") {
-      view.words.push(after.replace("&#39;", "'").replace("&amp;", "&"))
+      y = attribute(tag, "y")?.to_float() else panic("type has a place")
+      view.lines.push(Line { y, words: after.replace("&#39;", "'").replace("&amp;", "&") })
     }
 
     paint = paint_named(attribute(tag, "fill") else "") else continue
@@ -155,10 +164,11 @@ pub fn look(picture: Html) -> View {
 test "the viewer follows transforms, and sees each coat of paint" {
   view = look("""
     <g transform='translate(100 50) scale(4 -4)'><path fill='#df8f9b' d='M6 1h-3v1h3z'/></g>
-    <path d='M120 42 128 42 128 46 120 46z' fill='#8fb080'/><text x='1'>{"Ma's & mine"}</text>
+    <path d='M120 42 128 42 128 46 120 46z' fill='#8fb080'/><text y='9'>{"Ma's & mine"}</text>
     """)
   expect view.colors_at(Point { x: 114.0, y: 44.0 }) == [:pink]
   expect view.colors_at(Point { x: 122.0, y: 44.0 }) == [:pink, :green]
   expect view.colors_at(Point { x: 114.0, y: 48.0 }).is_empty()
-  expect view.area(:pink) == 3.0 and view.area(:green) == 2.0 and view.words == ["Ma's & mine"]
+  expect view.area(:pink) == 3.0 and view.area(:green) == 2.0
+  expect view.lines_between(0, 10) == ["Ma's & mine"] and view.lines_between(10, 99).is_empty()
 }
