@@ -33,3 +33,10 @@ test "each frame begins as the one before it ends" {
   expect svg.contains("'0;0.00000;0.25000'") and svg.contains("'0;0.25000;1.00000'")
   expect svg.count("dur='4000ms'") == 2 and svg.count("display='inline'") == 1
 }
+
+test "each picture is shown in its own part of the loop, and the last is the still" {
+  svg = play([Frame { picture: "one", tenths: 10 }, Frame { picture: "two", tenths: 30 }]).xml()
+  [_, first, last] = svg.split_text("<g ").list()[..] else panic("each frame has a group")
+  expect first.contains("'0;0.00000;0.25000'") and first.ends_with("one</g>")
+  expect last.starts_with("display='inline'") and last.ends_with("two</g>")
+}

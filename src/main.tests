@@ -1,5 +1,6 @@
 // These tests run the real main on a simulated machine.
 import server/scenarios { CommandResult, read_file, run_command, write_file }
+import ./remembered
 
 fn with_tool(scene: fn()) { scenarios.run(main, autostart: false, scene) }
 
@@ -51,5 +52,21 @@ test "it says so if the pictures can't be saved" with scenarios {
     write_file("taken", "")
     result = run_command("-o taken")
     expect result.exit_code == 3 and result.stdout == "" and result.stderr.contains("taken")
+  })
+}
+
+test "it saves and prints the day that my afternoon and seed give, in order" with scenarios {
+  set_time_limit(120s)
+  day = kitchen.cook(afternoon.parse(remembered.eventful), 4)
+  pictures = frames.all(day)
+  with_tool(() => {
+    expect run_command("- --seed 4 --out out", input: remembered.eventful)
+      == CommandResult { stdout: story.tell(day).join("\n") + "\n" }
+    for at, frame in pictures {
+      expect read_file("out/frame-{(at + 1).zero_pad(3)}.svg") is some(svg)
+        and svg.contains(frame.picture.xml())
+    }
+
+    expect read_file("out/afternoon.svg") is some(svg) and svg.contains(film.play(pictures).xml())
   })
 }
