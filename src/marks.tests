@@ -29,3 +29,15 @@ test "both stripes are marbled where they've changed places" {
   for x in 30..36 { cake.exchange(Place { x, y: 8 }, Place { x, y: 12 }) }
   expect find(cake, 0) == :marbled(1, 6) and find(cake, 1) == :marbled(0, 6)
 }
+
+test "a pit is a millimeter deep, and has a rim on both sides" {
+  expect find(cake_with(x => if x is 50..=52 { 8 } else { 10 }), 0) == :pitted(1)
+  expect find(cake_with(x => if x is 50..=52 { 9 } else { 10 }), 0) == :rippled
+  expect find(cake_with(x => if x < 3 { 8 } else { 10 }), 0) == :rippled
+  expect find(cake_with(x => if x is 50..=90 { 8 } else { 10 }), 0) == :rippled
+}
+
+test "a slant is two millimeters or more, and rises to the right" {
+  expect find(cake_with(x => 8 + x * 4 / 143), 0) == :slanted(4)
+  expect find(cake_with(x => 8 + x * 3 / 143), 0) == :rippled
+}

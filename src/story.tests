@@ -1,5 +1,80 @@
 import ./afternoon
 import ./remembered { Steps }
+import ./tin { Tin }
+
+test describe {
+  :marbled(2, 78)  => "Marbled with the green for 39 mm."
+  :marbled(3, 1)   => "Marbled with the pink for 1 mm."
+  :pitted(1)       => "Drips from the lid left 1 pit."
+  :pitted(6)       => "Drips from the lid left 6 pits."
+  :slanted(10)     => "Set on a slant, 5 mm higher on the right."
+  :slanted(-7)     => "Set on a slant, 4 mm higher on the left."
+  :rippled         => "Barely rippled."
+  :levels_the_last => "It makes up for the one beneath."
+  :level           => "Level, and not a mark on it."
+}
+
+// These two measure a cake as someone would with a ruler, and not as src/marks.stet does. A cell is
+// half a millimeter, and column 0 is on the left.
+fn measured_slant(cake: Tin, stripe: Int) -> Text {
+  [left, right] = [0, 143].map(x => {
+    cake.columns[x].cells.find_last_where(cell => cell.stripe == stripe) else panic("it's bare")
+  })[..] else panic("a tin has two ends")
+
+  (side, cells) = if left > right { ("left", left - right) } else { ("right", right - left) }
+  "Set on a slant, {(cells + 1) / 2} mm higher on the {side}."
+}
+
+fn measured_marbling(cake: Tin, stripe: Int, other: Int) -> Text {
+  columns = cake.columns.count(column => {
+    not column.cells
+      .map(cell => cell.stripe)
+      .filter(one => one == stripe or one == other)
+      .is_sorted()
+  })
+
+  "Marbled with the {["pink", "white", "green"][other % 3]} for {(columns + 1) / 2} mm."
+}
+
+fn expect_true_of_the_cells(day: Day) {
+  for one in captions(day) {
+    stripe = one.stripe
+    match day.pours[stripe].turn.manner {
+      :cut_short => expect one.mark == measured_marbling(day.cake, stripe, stripe + 1)
+      :rushed => {
+        expect one.mark == measured_marbling(day.cake, stripe, stripe - 1) + " The two won't part."
+      }
+      :bump => expect one.mark == measured_slant(day.cake, stripe)
+      :patient | :linger(_) => expect one.mark == describe(marks.find(day.cake, stripe))
+    }
+  }
+}
+
+test "an eventful day is told with each flaw's side and size" {
+  day = kitchen.cook(afternoon.parse(remembered.eventful), 1)
+  expect_true_of_the_cells(day)
+  expect tell(day).map(line => "{line.trim()}") == [
+    "3:00 pm  Child.",
+    "2:20 pm  Cups.",
+    "No. 9, green. Level, and not a mark on it.",
+    "2:05 pm  Taxi.",
+    "No. 8, white. Marbled with the pink for 32 mm. The two won't part.",
+    "2:05 pm  Taxi.",
+    "No. 7, pink. Marbled with the white for 32 mm.",
+    "1:50 pm  Dog.",
+    "No. 6, green. Set on a slant, 5 mm higher on the left.",
+    "1:35 pm  Bus.",
+    "No. 5, white. Marbled with the pink for 38 mm. The two won't part.",
+    "1:35 pm  Bus.",
+    "No. 4, pink. Marbled with the white for 38 mm.",
+    "1:20 pm  Elbow.",
+    "No. 3, green. Set on a slant, 5 mm higher on the right.",
+    "1:10 pm  Window.",
+    "No. 2, white. Drips from the lid left 6 pits.",
+    "1:00 pm  First.",
+    "No. 1, pink. Level, and not a mark on it.",
+  ]
+}
 
 test "the day runs backward, and each mark is on the stripe of its moment" (
   steps: Steps,
@@ -7,6 +82,7 @@ test "the day runs backward, and each mark is on the stripe of its moment" (
 ) {
   set_time_limit(120s)
   day = kitchen.cook(afternoon.parse(remembered.text(steps)), seed)
+  expect_true_of_the_cells(day)
   all = captions(day)
   expect all.map(one => Int(one.stripe)) == [8, 7, 6, 5, 4, 3, 2, 1, 0]
   expect all.map(one => -one.time).is_sorted()
