@@ -5,13 +5,17 @@ import ./eddy { Eddy }
 import ./flow
 import ./heat
 import ./lid { Lid }
-import ./tin { Heat, Tin, degree, keeps_batter, keeps_set_cells, room_heat, steam_heat, width }
+import ./tin {
+  Heat, Tin, amount, degree, is_bed_of, stripe_count, keeps_batter, keeps_set_cells, room_heat,
+  steam_heat, width,
+}
 import ./water { Puddles }
 
 // A ladle holds enough to cover the tin this many cells deep.
 pub const ladle_depth = 10
+pub const ladleful = ladle_depth * width
 pub const pour_seconds = 24
-const cells_per_second = ladle_depth * width / pour_seconds
+const cells_per_second = ladleful / pour_seconds
 const stream_width = 12
 
 // Most of the steam escapes while the lid is off.
@@ -35,6 +39,17 @@ pub type Steamer {
   claim every method { keeps_set_cells(old @tin, @tin) }
   claim every method { old @is_pouring() or keeps_batter(old @tin, @tin) }
   claim every method except [tip_ladle] { @tin.beds == old @tin.beds }
+  // Even during a pour, the tin holds just what has left the ladle.
+  claim every stripe in 0..stripe_count {
+    amount(@tin, stripe) == ladled(stripe, @tin.beds.size, @seconds_to_pour)
+  }
+  claim 0 <= @seconds_to_pour <= pour_seconds
+
+// How much of a stripe's batter has left the ladle, when `begun` stripes have been begun.
+spec fn ladled(stripe: Int, begun: Int, seconds_to_pour: Int) -> Int {
+  if stripe >= begun { return 0 }
+  if stripe < begun - 1 { ladleful } else { cells_per_second * (pour_seconds - seconds_to_pour) }
+}
 
 pub fn Steamer.new(seed: Int) -> Steamer { Steamer { rng: random.new(seed) } }
 
@@ -57,6 +72,8 @@ pub fn Steamer.tip_ladle(edit self) {
   require not @is_pouring()
   claim @tin.beds.size == (old @tin).beds.size + 1
   claim @tin.beds[..@tin.beds.size - 1] == (old @tin).beds
+  claim is_bed_of(@tin.beds[@tin.beds.size - 1], old @tin)
+  claim @tin.columns == (old @tin).columns and @is_pouring()
 
   @uncover()
   @tin.begin_stripe()
@@ -82,7 +99,16 @@ fn Steamer.pour(edit self) {
   require @is_pouring()
 
   left_edge = @spout() - stream_width / 2
-  for drop in 0..cells_per_second { @tin.add(left_edge + drop % stream_width) }
+  for drop in 0..cells_per_second {
+    invariant @tin.beds == (old @tin).beds
+    invariant every stripe in 0..stripe_count {
+      amount(@tin, stripe)
+        == amount(old @tin, stripe) + if stripe == @tin.beds.size - 1 { drop } else { 0 }
+    }
+
+    @tin.add(left_edge + drop % stream_width)
+  }
+
   @seconds_to_pour -= 1
   if @seconds_to_pour == 0 {
     @eddies = eddy.shed(@tin, edit @rng)

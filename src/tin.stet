@@ -51,6 +51,18 @@ pub spec fn is_firm(bed: Bed) -> Bool {
   every x in 0..width { bed.heights[x] is not none }
 }
 
+// Whether this is what a stripe would be poured on, with the tin as it is.
+pub spec fn is_bed_of(bed: Bed, tin: Tin) -> Bool {
+  every x in 0..width {
+    bed.heights[x]
+      == if tin.columns[x].set_count == tin.columns[x].cells.size {
+        tin.columns[x].set_count
+      } else {
+        none
+      }
+  }
+}
+
 // There's one bed for each stripe so far. The first is the floor of the tin.
 pub type Tin { pub readonly columns: [Column; width], pub readonly beds: List<Bed> }
   // A cell that has set stays set, in the same place and with the same color.
@@ -119,10 +131,7 @@ pub fn Tin.has_set(self) -> Bool { @columns.all(column => column.wet_count() == 
 pub fn Tin.begin_stripe(edit self) {
   require @beds.size < stripe_count
   claim @beds.size == (old @beds).size + 1 and @beds[..@beds.size - 1] == old @beds
-  claim every x in 0..width {
-    @beds[@beds.size - 1].heights[x]
-      == if @columns[x].set_count == @columns[x].cells.size { @columns[x].set_count } else { none }
-  }
+  claim is_bed_of(@beds[@beds.size - 1], old self) and @columns == old @columns
 
   var heights: [Size?; width] = [none; width]
   for x, column in @columns {
