@@ -117,7 +117,30 @@ fn usual_start(lines: [Line]) -> Int {
   starts.min() else (14 * clock.hour)
 }
 
+spec fn interruptions_in(lines: [Line]) -> [Interruption] {
+  lines.flat_map(line => if line.kind is :interrupt(act) {
+    [Interruption { at: line.at, act, words: line.words }]
+  } else {
+    []
+  })
+}
+
 pub fn parse(text: Str) -> Afternoon {
+  // An afternoon that's accepted has every interruption that was read, and a stripe for each.
+  claim if succeeds {
+    parse_lines(text) returns lines and result.interruptions == interruptions_in(lines)
+  }
+
+  claim if succeeds {
+    result.interruptions.sum(one => stripes_marked(one.act)) < stripe_count
+  }
+
+  claim if succeeds {
+    every one in result.interruptions { result.beginning.at <= one.at <= result.arrival.at }
+  }
+
+  claim if succeeds { result.interruptions.map(one => one.at).is_sorted() }
+
   lines = parse_lines(text)
   beginning = only(lines, :begin, usual_start(lines))
   arrival = only(lines, :arrive, lines.last()?.at else beginning.at)
