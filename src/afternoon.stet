@@ -45,6 +45,11 @@ pub fn stripes_marked(act: Act) -> Int {
   if act == :hurry { 2 } else { 1 }
 }
 
+// The first stripe is her own, and there must be enough others for the interruptions.
+pub spec fn fits(day: Afternoon) -> Bool {
+  1 + day.interruptions.sum(one => stripes_marked(one.act)) <= stripe_count
+}
+
 // Takes a length such as 12m from the front of the words, if there is one.
 fn take_minutes(edit words: Deque<Text>) -> Minutes {
   digits = words.first()?.strip_suffix("m") else return usual_linger

@@ -3,9 +3,11 @@
 import ./afternoon { Afternoon, Memory }
 import ./clock { minute }
 import ./lid { wiping_seconds }
-import ./plan { Turn, cooling_seconds, hurried_seconds }
-import ./steamer { Steamer }
-import ./tin { Tin }
+import ./plan { Turn, cooling_seconds, hurried_seconds, keeps_hurries_whole }
+import ./steamer { Steamer, ladleful }
+import ./tin {
+  Tin, amount, is_all_set, is_bed_of, is_firm, keeps_set_cells, stays_set, stripe_count,
+}
 
 // How many cells a knock raises one end of the tin.
 const knock = 11
@@ -19,10 +21,45 @@ pub type Doing = pouring | tending | at_window | cooling
 // The kitchen at one second of the afternoon.
 pub data Scene { time: Int, doing: Doing, steamer: Steamer }
 
-pub data Pour { time: Int, turn: Turn }
+// `onto` is the tin as it was when the ladle tipped.
+pub data Pour { time: Int, turn: Turn, onto: ProofOnly<Tin> }
 
-// All that happened. `cake` is the tin as the child finds it.
-pub data Day { pours: List<Pour>, scenes: List<Scene>, arrival: Memory, cake: Tin }
+// All that happened. `cake` is the tin as the child finds it. Only `cook` can make one, so these
+// rules hold for whatever is drawn or told.
+pub type Day {
+  pub readonly pours: List<Pour>,
+  pub readonly scenes: List<Scene>,
+  pub readonly arrival: Memory,
+  pub readonly cake: Tin,
+}
+  // The cake has set, and is one full ladle of each of nine stripes.
+  claim @pours.size == stripe_count and is_all_set(@cake)
+  claim every stripe in 0..stripe_count { amount(@cake, stripe) == ladleful }
+  claim scenes_lead_to(@scenes, @cake, @arrival.at)
+  claim pours_lead_to(@pours, @cake, @arrival.at)
+  claim keeps_hurries_whole(@pours.map(pour => pour.turn))
+
+// The scenes are in order of time, and a cell that has set in one is the same ever after.
+pub spec fn scenes_lead_to(scenes: [Scene], tin: Tin, time: Int) -> Bool {
+  every at, scene in scenes {
+    scene.time <= time and keeps_set_cells(scene.steamer.tin, tin) and every earlier in 0..at {
+      scenes[earlier].time < scene.time
+        and keeps_set_cells(scenes[earlier].steamer.tin, scene.steamer.tin)
+    }
+  }
+}
+
+// Each stripe was poured after the one before, and not before it was due. It parts from the cake
+// just where that had set by then, which is everywhere unless she cut the last stripe short.
+pub spec fn pours_lead_to(pours: [Pour], tin: Tin, time: Int) -> Bool {
+  pours.size == tin.beds.size and every stripe, pour in pours {
+    pour.turn.due <= pour.time <= time
+      and (stripe == 0 or pours[stripe - 1].time < pour.time)
+      and is_bed_of(tin.beds[stripe], pour.onto)
+      and (is_firm(tin.beds[stripe])
+        or (stripe > 0 and pours[stripe - 1].turn.manner == :cut_short))
+  }
+}
 
 type Kitchen {
   time: Int,
@@ -30,6 +67,27 @@ type Kitchen {
   doing: Doing = :tending,
   pours: List<Pour> = [],
   scenes: List<Scene> = [],
+}
+  claim scenes_lead_to(@scenes, @steamer.tin, @time)
+  claim pours_lead_to(@pours, @steamer.tin, @time)
+  claim every method except [take_turn] { only_waited(old self, self) }
+
+spec fn only_waited(before: Kitchen, after: Kitchen) -> Bool {
+  before.time <= after.time
+    and identical(after.pours, before.pours)
+    and (before.steamer.is_pouring()
+      or (not after.steamer.is_pouring() and stays_set(before.steamer.tin, after.steamer.tin)))
+}
+
+// She has finished with the last ladle, and let it set unless she was hurried.
+spec fn is_ready_to_pour(kitchen: Kitchen) -> Bool {
+  not kitchen.steamer.is_pouring()
+    and if kitchen.pours.last() is some(pour) {
+      pour.time < kitchen.time
+        and (pour.turn.manner == :cut_short or is_all_set(kitchen.steamer.tin))
+    } else {
+      is_all_set(kitchen.steamer.tin)
+    }
 }
 
 fn Kitchen.seconds_since_pour(self) -> Int { @time - @pours[@pours.size - 1].time }
@@ -52,6 +110,8 @@ fn Kitchen.is_worth_a_scene(self) -> Bool {
 }
 
 fn Kitchen.spend_second(edit self, doing: Doing) {
+  claim @time == old @time + 1
+
   // She wipes the lid as soon as she's back from the window, and then often enough to keep it dry.
   if doing == :tending and (@doing == :at_window or @time % wiping_seconds == 0) {
     @steamer.wipe_lid()
@@ -64,15 +124,25 @@ fn Kitchen.spend_second(edit self, doing: Doing) {
 }
 
 fn Kitchen.spend_until(edit self, time: Int, doing: Doing) {
+  claim @time >= time
+
   while @time < time { @spend_second(doing) }
 }
 
 fn Kitchen.take_turn(edit self, turn: Turn) {
+  proved require is_ready_to_pour(self)
+  claim is_ready_to_pour(self)
+  claim @pours.map(pour => pour.turn) == (old @pours).map(pour => pour.turn) + [turn]
+
   @spend_until(turn.due, :tending)
   start = @time
-  @pours.push(Pour { time: start, turn })
+  @pours.push(Pour { time: start, turn, onto: proof_only(@steamer.tin) })
   @steamer.tip_ladle()
-  while @steamer.is_pouring() { @spend_second(:pouring) }
+  while @steamer.is_pouring() {
+    invariant start <= @time and (@steamer.is_pouring() or start < @time)
+
+    @spend_second(:pouring)
+  }
 
   match turn.manner {
     :patient | :rushed => {}
@@ -87,7 +157,12 @@ fn Kitchen.take_turn(edit self, turn: Turn) {
     }
   }
 
-  while not @steamer.tin.has_set() { @spend_second(:tending) }
+  while not @steamer.tin.has_set() {
+    invariant start < @time and not @steamer.is_pouring()
+
+    @spend_second(:tending)
+  }
+
   @keep_scene()
 }
 
@@ -100,8 +175,23 @@ fn Kitchen.cool(edit self) {
 }
 
 pub fn cook(day: Afternoon, seed: Int) -> Day {
+  proved require afternoon.fits(day)
+
+  // Every moment has its stripe, in order, and the child has the words that were given.
+  claim plan.follows(result.pours.map(pour => pour.turn), plan.cues(day))
+  claim result.arrival.words == day.arrival.words and result.arrival.at >= day.arrival.at
+
   var kitchen = Kitchen { time: day.beginning.at, steamer: Steamer.new(seed) }
-  for turn in plan.turns(day) { kitchen.take_turn(turn) }
+  turns = plan.turns(day)
+  for at, turn in turns {
+    invariant is_ready_to_pour(kitchen)
+    invariant kitchen.pours.map(pour => pour.turn) == turns[..at]
+
+    kitchen.take_turn(turn)
+  }
+
+  prove kitchen.pours.map(pour => pour.turn) == turns
+  prove is_all_set(kitchen.steamer.tin)
   kitchen.cool()
   Day {
     pours: kitchen.pours,

@@ -128,7 +128,7 @@ fn add_quiet_stripe(edit lulls: List<Lull>) {
 pub fn turns(day: Afternoon) -> List<Turn> {
   // Every moment has its own turn, with its time and its words, and she adds no trouble of her own.
   claim follows(result, cues(day))
-  claim result.size == max(stripe_count, cues(day).size)
+  claim if afternoon.fits(day) { result.size == stripe_count }
   claim keeps_hurries_whole(result)
 
   first = Turn { due: day.beginning.at, manner: :patient, words: day.beginning.words }
@@ -136,6 +136,8 @@ pub fn turns(day: Afternoon) -> List<Turn> {
   for at, interruption in day.interruptions {
     invariant marked.map(turn => cue_of(turn))
       == cues(day)[..1] + day.interruptions[..at].flat_map(moment => cues_for(moment))
+    invariant marked.size
+      == 1 + day.interruptions[..at].sum(one => afternoon.stripes_marked(one.act))
     invariant marked.size > 0 and keeps_hurries_whole(marked)
 
     marked.append(turns_for(interruption))

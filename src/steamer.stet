@@ -6,8 +6,8 @@ import ./flow
 import ./heat
 import ./lid { Lid }
 import ./tin {
-  Heat, Tin, amount, degree, is_bed_of, stripe_count, keeps_batter, keeps_set_cells, room_heat,
-  steam_heat, width,
+  Heat, Tin, amount, degree, is_bed_of, stays_set, stripe_count, keeps_batter, keeps_set_cells,
+  room_heat, steam_heat, width,
 }
 import ./water { Puddles }
 
@@ -39,6 +39,8 @@ pub type Steamer {
   claim every method { keeps_set_cells(old @tin, @tin) }
   claim every method { old @is_pouring() or keeps_batter(old @tin, @tin) }
   claim every method except [tip_ladle] { @tin.beds == old @tin.beds }
+  claim every method { old @is_pouring() or stays_set(old @tin, @tin) }
+  claim every method except [tip_ladle] { old @is_pouring() or not @is_pouring() }
   // Even during a pour, the tin holds just what has left the ladle.
   claim every stripe in 0..stripe_count {
     amount(@tin, stripe) == ladled(stripe, @tin.beds.size, @seconds_to_pour)

@@ -69,6 +69,7 @@ pub type Tin { pub readonly columns: [Column; width], pub readonly beds: List<Be
   claim every method { keeps_set_cells(old self, self) }
   // Only the ladle changes how much there is of each stripe's batter.
   claim every method except [add] { keeps_batter(old self, self) }
+  claim every method except [add] { stays_set(old self, self) }
   // A bed is recorded as its stripe begins, and never revised.
   claim every method except [begin_stripe] { @beds == old @beds }
   claim every x in 0..width {
@@ -109,9 +110,20 @@ pub spec fn keeps_batter(before: Tin, after: Tin) -> Bool {
   every stripe in 0..stripe_count { amount(after, stripe) == amount(before, stripe) }
 }
 
+pub spec fn is_all_set(tin: Tin) -> Bool {
+  every x in 0..width { tin.columns[x].set_count == tin.columns[x].cells.size }
+}
+
+pub spec fn stays_set(before: Tin, after: Tin) -> Bool {
+  not is_all_set(before) or is_all_set(after)
+}
+
 // All that the flow, the heat and the water may do: move and cook the batter that's still wet.
 pub spec fn only_stirred(before: Tin, after: Tin) -> Bool {
-  keeps_set_cells(before, after) and keeps_batter(before, after) and after.beds == before.beds
+  keeps_set_cells(before, after)
+    and keeps_batter(before, after)
+    and after.beds == before.beds
+    and stays_set(before, after)
 }
 
 pub fn Tin.new() -> Tin { Tin { columns: [Column {}; width], beds: [] } }
@@ -125,7 +137,11 @@ pub fn Tin.is_wet(self, place: Place) -> Bool {
   0 <= place.x < width and @columns[place.x].set_count <= place.y < @height(place.x)
 }
 
-pub fn Tin.has_set(self) -> Bool { @columns.all(column => column.wet_count() == 0) }
+pub fn Tin.has_set(self) -> Bool {
+  claim result == is_all_set(self)
+
+  @columns.all(column => column.wet_count() == 0)
+}
 
 // Starts the next stripe, on whatever is in the tin at this moment.
 pub fn Tin.begin_stripe(edit self) {
