@@ -1,5 +1,5 @@
 // How the finished slice comes apart.
-import ./tin { Bed, Cell, Tin, is_firm, width }
+import ./tin { Bed, Cell, Stripe, Tin, is_firm, stripe_count, width }
 
 // The stripes from `lowest` to `highest`, which come away together.
 pub data Piece { lowest: Int, highest: Int }
@@ -40,6 +40,12 @@ pub spec fn is_whole(tin: Tin, piece: Piece) -> Bool {
     and every stripe in piece.lowest + 1..piece.highest + 1 { not is_firm(tin.beds[stripe]) }
 }
 
+spec fn comes_away(tin: Tin, piece: Piece) -> Bool {
+  0 <= piece.lowest <= piece.highest < tin.beds.size
+    and is_firm(tin.beds[piece.lowest])
+    and (piece.highest == tin.beds.size - 1 or is_firm(tin.beds[piece.highest + 1]))
+}
+
 // Returns how many cells of a column stay behind when `stripe` and all above it are lifted.
 pub fn height_under(tin: Tin, stripe: Int, x: Int) -> Size {
   if stripe == tin.beds.size { return tin.height(x) }
@@ -48,5 +54,30 @@ pub fn height_under(tin: Tin, stripe: Int, x: Int) -> Size {
 
 // Returns a piece's cells in one column, from the bottom up.
 pub fn Piece.cells(self, tin: Tin, x: Int) -> [Cell] {
+  claim if comes_away(tin, self) {
+    every stripe in 0..stripe_count {
+      result.count(cell => cell.stripe == stripe)
+        == if @lowest <= stripe <= @highest {
+          tin.columns[x].cells.count(cell => cell.stripe == stripe)
+        } else {
+          0
+        }
+    }
+  }
+
   tin.columns[x].cells[height_under(tin, @lowest, x)..height_under(tin, @highest + 1, x)]
+}
+
+// In every column, a piece takes all of its own stripes' batter, and none of any other's.
+pub proof fn pieces_hold_their_stripes(tin: Tin, at: Int, x: Int, stripe: Stripe) {
+  require 0 <= at < pieces(tin).size, 0 <= x < width
+
+  spec piece = pieces(tin)[at]
+  claim piece.cells(tin, x) returns _
+  claim piece.cells(tin, x).count(cell => cell.stripe == stripe)
+    == if piece.lowest <= stripe <= piece.highest {
+      tin.columns[x].cells.count(cell => cell.stripe == stripe)
+    } else {
+      0
+    }
 }

@@ -75,6 +75,8 @@ pub type Tin { pub readonly columns: [Column; width], pub readonly beds: List<Be
   claim every x in 0..width {
     every y in 0..@columns[x].cells.size { @columns[x].cells[y].stripe < @beds.size }
   }
+  // Nothing sticks to the floor.
+  claim @beds.is_empty() or is_firm(@beds[0])
   // Where a stripe parts, all that stays behind is set batter of earlier stripes.
   claim every stripe in 0..@beds.size {
     every x in 0..width {
