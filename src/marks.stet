@@ -1,6 +1,6 @@
 // Reads the marks in a finished cake. It's given only the cells, so it can't report a flaw that the
 // simulation didn't make.
-import ./tin { Stripe, Tin, width }
+import ./tin { Column, Stripe, Tin, width }
 
 // Lengths are in cells.
 pub type Mark =
@@ -16,8 +16,53 @@ const pit_depth = 2
 const pit_reach = 6
 const least_slant = 4
 
+// How high a stripe and the earlier ones stand in a column.
+pub spec fn top(cake: Tin, stripe: Int, x: Int) -> Int {
+  if 0 <= x < width { cake.columns[x].cells.count(cell => cell.stripe <= stripe) } else { 0 }
+}
+
+pub spec fn is_level(cake: Tin, stripe: Int) -> Bool {
+  every x in 0..width { top(cake, stripe, x) == top(cake, stripe, 0) }
+}
+
+pub spec fn has_pit(cake: Tin, stripe: Int) -> Bool {
+  any x in 0..width {
+    (any left in 0..x { top(cake, stripe, left) >= top(cake, stripe, x) + 2 })
+      and (any right in x + 1..width { top(cake, stripe, right) >= top(cake, stripe, x) + 2 })
+  }
+}
+
+// Whether some of `lower` lies above some of the next stripe.
+pub spec fn is_jumbled(column: Column, lower: Int) -> Bool {
+  any y in 0..column.cells.size {
+    column.cells[y].stripe == lower
+      and any under in 0..y { column.cells[under].stripe == lower + 1 }
+  }
+}
+
+pub spec fn jumbled_columns(cake: Tin, lower: Int) -> Int {
+  cake.columns.count(column => is_jumbled(column, lower))
+}
+
+// What the cells must be like for a stripe to be given each mark.
+pub spec fn shows(cake: Tin, stripe: Int, mark: Mark) -> Bool {
+  match mark {
+    :marbled(other, span) => {
+      (other - stripe).abs() == 1 and span > 0 and span == jumbled_columns(cake, min(stripe, other))
+    }
+    :pitted(pits) => pits > 0 and has_pit(cake, stripe)
+    :slanted(rise) =>
+      rise.abs() >= 4 and rise == top(cake, stripe, width - 1) - top(cake, stripe, 0)
+    :rippled => not is_level(cake, stripe)
+    :levels_the_last => is_level(cake, stripe) and not is_level(cake, stripe - 1)
+    :level => is_level(cake, stripe) and is_level(cake, stripe - 1)
+  }
+}
+
 // For each column, how high this stripe and the earlier ones stand.
 fn surface(cake: Tin, stripe: Int) -> List<Int> {
+  claim result.size == width and every x in 0..width { result[x] == top(cake, stripe, x) }
+
   cake.columns.map(column => column.cells.count(cell => cell.stripe <= stripe))
 }
 
@@ -25,6 +70,8 @@ fn is_flat(heights: [Int]) -> Bool { heights.all(height => height == heights[0])
 
 // Counts the columns in which some of `lower` lies above some of the next stripe.
 fn marbled_span(cake: Tin, lower: Int) -> Int {
+  claim result == jumbled_columns(cake, lower)
+
   cake.columns.count(column => {
     column.cells.find_where(cell => cell.stripe == lower + 1) is some(y)
       and column.cells[y..].any(cell => cell.stripe == lower)
@@ -32,6 +79,11 @@ fn marbled_span(cake: Tin, lower: Int) -> Int {
 }
 
 fn is_in_pit(heights: [Int], x: Int) -> Bool {
+  claim if result {
+    (any left in 0..x { heights[left] >= heights[x] + 2 })
+      and (any right in x + 1..heights.size { heights[right] >= heights[x] + 2 })
+  }
+
   heights[..x].last_items(pit_reach).any(height => height >= heights[x] + pit_depth)
     and heights[x + 1..].first_items(pit_reach).any(height => height >= heights[x] + pit_depth)
 }
@@ -47,6 +99,10 @@ fn count_pits(heights: [Int]) -> Int {
 
 // Returns the plainest mark on a stripe.
 pub fn find(cake: Tin, stripe: Stripe) -> Mark {
+  claim shows(cake, stripe, result)
+  claim (result is :marbled(_, _))
+    == (jumbled_columns(cake, stripe) + jumbled_columns(cake, stripe - 1) > 0)
+
   above = marbled_span(cake, stripe)
   if above > 0 { return :marbled(stripe + 1, above) }
   below = marbled_span(cake, stripe - 1)

@@ -3,7 +3,8 @@ import ./clock
 import ./kitchen { Day }
 import ./marks { Mark }
 import ./peel
-import ./tin { Stripe, cells_per_mm, color_of }
+import ./plan
+import ./tin { Stripe, cells_per_mm, color_of, is_firm, stripe_count }
 
 pub data Caption { stripe: Stripe, time: Int, words: Text, mark: Text }
 
@@ -23,6 +24,15 @@ fn describe(mark: Mark) -> Text {
 }
 
 pub fn caption(day: Day, stripe: Stripe) -> Caption {
+  // It has the words of the stripe's own moment, and a time that's no earlier.
+  claim result.stripe == stripe and result.words == day.pours[stripe].turn.words
+  claim plan.cue_of(day.pours[stripe].turn).at <= result.time <= day.arrival.at
+  claim day.pours[stripe].time <= result.time
+  claim day.pours.get(stripe + 1) is none or result.time <= day.pours[stripe + 1].time
+  claim result.mark
+    == describe(marks.find(day.cake, stripe))
+      + if is_firm(day.cake.beds[stripe]) { "" } else { " The two won't part." }
+
   turn = day.pours[stripe].turn
 
   // What cuts a stripe short is the moment at which she pours the next.
@@ -34,9 +44,29 @@ pub fn caption(day: Day, stripe: Stripe) -> Caption {
 
 // Returns the captions in the order that the hand comes to their stripes.
 pub fn captions(day: Day) -> List<Caption> {
+  // There's one for each stripe, from the top down, and the clock never goes forward.
+  claim result.size == stripe_count
+  claim every at, one in result { one == caption(day, stripe_count - 1 - at) }
+  claim every at in 1..result.size { result[at].time <= result[at - 1].time }
+
   var all = List<Caption>()
-  for piece in peel.pieces(day.cake) {
-    for stripe in reverse piece.lowest..=piece.highest { all.push(caption(day, stripe)) }
+  pieces = peel.pieces(day.cake)
+  for lifted, piece in pieces {
+    invariant all.size == if lifted == 0 { 0 } else { stripe_count - pieces[lifted - 1].lowest }
+    invariant every at, one in all { one == caption(day, stripe_count - 1 - at) }
+
+    invariant every at in 1..all.size { all[at].time <= all[at - 1].time }
+    invariant all.is_empty() or day.pours[stripe_count - all.size].time <= all[all.size - 1].time
+
+    for stripe in reverse piece.lowest..piece.highest + 1 {
+      invariant all.size == stripe_count - stripe
+      invariant every at, one in all { one == caption(day, stripe_count - 1 - at) }
+
+      invariant every at in 1..all.size { all[at].time <= all[at - 1].time }
+      invariant all.is_empty() or day.pours[stripe].time <= all[all.size - 1].time
+
+      all.push(caption(day, stripe))
+    }
   }
 
   all
