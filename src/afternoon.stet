@@ -130,7 +130,7 @@ spec fn interruptions_in(lines: [Line]) -> [Interruption] {
   })
 }
 
-pub fn parse(text: Str) -> Afternoon {
+pub fn parse(text: Str) -> Afternoon uses nothing {
   // An afternoon that's accepted has every interruption that was read, and a stripe for each.
   claim if succeeds {
     parse_lines(text) returns lines and result.interruptions == interruptions_in(lines)

@@ -15,7 +15,7 @@ fn show_between(from: Int, to: Int, total: Int) -> Html {
 }
 
 // A viewer that can't animate shows just the last frame.
-pub fn play(frames: [Frame]) -> Html {
+pub fn play(frames: [Frame]) -> Html uses markup.any_html {
   total = frames.sum(frame => frame.tenths)
   var groups = List<Html>(), elapsed = 0
   for at, frame in frames {

@@ -71,7 +71,7 @@ const pause = 14
 const time_to_read = 40
 const time_to_linger = 150
 
-pub fn all(day: Day) -> List<Frame> {
+pub fn all(day: Day) -> List<Frame> uses nothing {
   var frames = List<Frame>()
   for scene in day.scenes {
     tenths = if scene.steamer.tin.has_set() { pause } else { glimpse }

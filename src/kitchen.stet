@@ -174,7 +174,7 @@ fn Kitchen.cool(edit self) {
   }
 }
 
-pub fn cook(day: Afternoon, seed: Int) -> Day {
+pub fn cook(day: Afternoon, seed: Int) -> Day uses nothing {
   proved require afternoon.fits(day)
 
   // Every moment has its stripe, in order, and the child has the words that were given.

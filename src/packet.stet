@@ -60,7 +60,7 @@ pub fn caption(heading: Str, words: Str, remark: Str) -> Html {
 }
 
 // Returns a whole SVG file, with `content` printed on the packet.
-pub fn document(content: Html) -> Text {
+pub fn document(content: Html) -> Text uses nothing {
   page: Html = """
     <svg xmlns='http://www.w3.org/2000/svg' viewBox='0 0 840 1200' fill='#57432f'
       font-family="Georgia, 'Liberation Serif', 'Times New Roman', serif">

@@ -75,7 +75,7 @@ pub fn captions(day: Day) -> List<Caption> {
 pub fn stripe_name(stripe: Stripe) -> Text { "No. {stripe + 1}, {color_of(stripe).name}" }
 
 // Returns the lines that the command prints.
-pub fn tell(day: Day) -> List<Text> {
+pub fn tell(day: Day) -> List<Text> uses nothing {
   var lines: List<Text> = ["{clock.show(day.arrival.at).pad_start(8)}  {day.arrival.words}"]
   for each_caption in captions(day) {
     Caption { stripe, time, words, mark } = each_caption
