@@ -61,3 +61,25 @@ test "the rules hold through any afternoon" (steps: Steps, seed: u8) {
   // Only a hurry sticks two stripes together.
   expect peel.pieces(day.cake).size == 9 - steps.count(step => step.trouble == :hurry)
 }
+
+test "a hurry covers a stripe at three and a half minutes, and an early child waits for the cake" {
+  day = cooked("2:00 begin\n2:00 hurry\n2:01 arrive")
+  expect day.pours[2].time - day.pours[1].time == 210
+
+  done = day.scenes.last_where(scene => scene.doing == :tending) else panic("she tends the cake")
+  expect done.steamer.tin.has_set() and done.steamer.tin.beds.size == 9
+  expect day.arrival.at == done.time + 20 * minute
+}
+
+test "each stripe's bed is where the cake had set as the ladle tipped" {
+  var kitchen = Kitchen { time: 0, steamer: Steamer.new(1) }
+  for stripe, turn in plan.turns(afternoon.parse(remembered.eventful)) {
+    before = copy kitchen.steamer.tin
+    kitchen.take_turn(Turn { ..turn, due: 0 })
+    for x, column in before.columns {
+      has_set = column.cells.size == set_stripes(before, x).size
+      expect kitchen.steamer.tin.beds[stripe].heights[x]
+        == if has_set { column.cells.size } else { none }
+    }
+  }
+}
