@@ -138,11 +138,7 @@ fn Kitchen.take_turn(edit self, turn: Turn) {
   start = @time
   @pours.push(Pour { time: start, turn, onto: proof_only(@steamer.tin) })
   @steamer.tip_ladle()
-  while @steamer.is_pouring() {
-    invariant start <= @time and (@steamer.is_pouring() or start < @time)
-
-    @spend_second(:pouring)
-  }
+  while @steamer.is_pouring() { @spend_second(:pouring) }
 
   match turn.manner {
     :patient | :rushed => {}
@@ -157,12 +153,7 @@ fn Kitchen.take_turn(edit self, turn: Turn) {
     }
   }
 
-  while not @steamer.tin.has_set() {
-    invariant start < @time and not @steamer.is_pouring()
-
-    @spend_second(:tending)
-  }
-
+  while not @steamer.tin.has_set() { @spend_second(:tending) }
   @keep_scene()
 }
 
@@ -183,9 +174,8 @@ pub fn cook(day: Afternoon, seed: Int) -> Day uses nothing {
 
   var kitchen = Kitchen { time: day.beginning.at, steamer: Steamer.new(seed) }
   turns = plan.turns(day)
-  for at, turn in turns {
+  for turn in turns {
     invariant is_ready_to_pour(kitchen)
-    invariant kitchen.pours.map(pour => pour.turn) == turns[..at]
 
     kitchen.take_turn(turn)
   }

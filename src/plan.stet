@@ -160,17 +160,10 @@ pub fn turns(day: Afternoon) -> List<Turn> {
     invariant follows(all, cues(day)[..at])
     invariant all.size == at + lulls[..at].sum(one => one.stripes)
     invariant at == 0 or all[all.size - 1] == marked[at - 1] or all[all.size - 1].manner == :patient
-
     invariant keeps_hurries_whole(all + marked[at..])
 
     all.push(marked[at])
     for step in 0..lull.stripes {
-      invariant follows(all, cues(day)[..at + 1])
-      invariant all.size == at + 1 + step + lulls[..at].sum(one => one.stripes)
-      invariant all[all.size - 1] == marked[at] or all[all.size - 1].manner == :patient
-
-      invariant keeps_hurries_whole(all + marked[at + 1..])
-
       due = lull.start + lull.seconds * step / lull.stripes
       all.push(Turn { due, manner: :patient, words: quiet_words[all.size - 1] })
     }

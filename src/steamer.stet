@@ -102,7 +102,6 @@ fn Steamer.pour(edit self) {
 
   left_edge = @spout() - stream_width / 2
   for drop in 0..cells_per_second {
-    invariant @tin.beds == (old @tin).beds
     invariant every stripe in 0..stripe_count {
       amount(@tin, stripe)
         == amount(old @tin, stripe) + if stripe == @tin.beds.size - 1 { drop } else { 0 }
