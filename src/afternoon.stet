@@ -136,10 +136,7 @@ pub fn parse(text: Str) -> Afternoon uses nothing {
     parse_lines(text) returns lines and result.interruptions == interruptions_in(lines)
   }
 
-  claim if succeeds {
-    result.interruptions.sum(one => stripes_marked(one.act)) < stripe_count
-  }
-
+  claim if succeeds { fits(result) }
   claim if succeeds {
     every one in result.interruptions { result.beginning.at <= one.at <= result.arrival.at }
   }

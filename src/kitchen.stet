@@ -55,6 +55,8 @@ pub spec fn pours_lead_to(pours: [Pour], tin: Tin, time: Int) -> Bool {
   pours.size == tin.beds.size and every stripe, pour in pours {
     pour.turn.due <= pour.time <= time
       and (stripe == 0 or pours[stripe - 1].time < pour.time)
+      and pour.onto.beds.size == stripe
+      and keeps_set_cells(pour.onto, tin)
       and is_bed_of(tin.beds[stripe], pour.onto)
       and (is_firm(tin.beds[stripe])
         or (stripe > 0 and pours[stripe - 1].turn.manner == :cut_short))
