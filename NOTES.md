@@ -32,7 +32,8 @@
 - A hurry pours on a stripe that's three and a half minutes old. Both stripes get its caption.
 - She lingers for 1 to 360 minutes, which is noon to six. One minute is too short for the lid to drip.
 - Before each pour she blots the water and straightens the tin, so the next stripe fills any pits or
-  slant. Knocks tip the tin one way on odd stripes and the other way on even ones.
+  slant. Knocks tip the tin one way on odd stripes and the other way on even ones. After two in a row,
+  the second stripe can run out before it reaches the wall.
 - Her own small events go in the longest lulls, or last if no lull has room.
 - The child comes no sooner than twenty minutes after the last stripe is done, when the cake has cooled.
 - A piece that's free hangs clear of the cake, flaps and all. While it's still bending out of a pit,

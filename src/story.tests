@@ -18,7 +18,7 @@ test describe {
 // half a millimeter, and column 0 is on the left.
 fn measured_slant(cake: Tin, stripe: Int) -> Text {
   [left, right] = [0, 143].map(x => {
-    cake.columns[x].cells.find_last_where(cell => cell.stripe == stripe) else panic("it's bare")
+    cake.columns[x].cells.find_last_where(cell => cell.stripe <= stripe) else panic("it's bare")
   })[..] else panic("a tin has two ends")
 
   (side, cells) = if left > right { ("left", left - right) } else { ("right", right - left) }
@@ -74,6 +74,13 @@ test "an eventful day is told with each flaw's side and size" {
     "1:00 pm  First.",
     "No. 1, pink. Level, and not a mark on it.",
   ]
+}
+
+test "after two knocks in a row, the second wedge runs out before it reaches the wall" {
+  day = kitchen.cook(afternoon.parse("1:00 begin\n1:00 bump\n1:00 bump"), 0)
+  expect not day.cake.columns[0].cells.any(cell => cell.stripe == 2)
+  expect caption(day, 2).mark == "Set on a slant, 5 mm higher on the right."
+  expect_true_of_the_cells(day)
 }
 
 test "the day runs backward, and each mark is on the stripe of its moment" (
