@@ -19,6 +19,16 @@ test "words aren't mistaken for a length" {
     == [Interruption { at: 15 * hour, act: :linger(10), words }]
 }
 
+test "a length that can't be read is refused, and not taken for words" {
+  rest = each("45min Rain.", "1h", "30 minutes", "30m, rain", "45")
+  expect parse("3:00 linger {rest}") fails BadLine { number: 1, problem: :bad_minutes }
+}
+
+test "a length can be in capitals, like the rest of the line" {
+  expect parse("3:00PM LINGER 30M RAIN").interruptions
+    == [Interruption { at: 15 * hour, act: :linger(30), words: "RAIN" }]
+}
+
 test "she begins in good time if the file doesn't say when" {
   expect parse("").beginning.at == 14 * hour
   expect parse("3:20 bump").beginning.at == 15 * hour
