@@ -29,6 +29,36 @@ test "a length can be in capitals, like the rest of the line" {
     == [Interruption { at: 15 * hour, act: :linger(30), words: "RAIN" }]
 }
 
+// Ways that someone might write a unit of time, and its seconds.
+const units = [
+  ("m", 60),
+  ("min", 60),
+  ("mins", 60),
+  ("minute", 60),
+  ("minutes", 60),
+  ("h", 3600),
+  ("hr", 3600),
+  ("hours", 3600),
+  ("s", 1),
+  ("seconds", 1),
+]
+
+test "she lingers for as long as I say, or I'm told that she can't" (count: u8) {
+  (unit, seconds) = each(units)
+  spelling = if each(false, true) { unit.upper_ascii() } else { unit }
+  about = each("", "~")
+  gap = each("", " ", "-", "\u{a0}")
+  after = each("", " Rain.", ", rain", "\u{3000}雨", "雨")
+  length = "{about}{count}{gap}{spelling}"
+  day = parse("3:00 linger {length}{after}") catch e {
+    expect e == BadLine { number: 1, problem: :bad_minutes }
+    return
+  }
+
+  expect day.interruptions[0].act is :linger(minutes) and minutes * minute == count * seconds
+  expect not day.interruptions[0].words.contains(length)
+}
+
 test "she begins in good time if the file doesn't say when" {
   expect parse("").beginning.at == 14 * hour
   expect parse("3:20 bump").beginning.at == 15 * hour
