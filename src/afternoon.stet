@@ -18,7 +18,7 @@ pub data Afternoon { beginning: Memory, interruptions: List<Interruption>, arriv
 pub table Problem | message: Str {
   bad_time        | "start with a time, such as 2:40 or 11:30am"
   bad_act         | "after the time, write begin, wait, hurry, linger, bump or arrive"
-  bad_minutes     | "she can linger from 1m to 360m"
+  bad_minutes     | "write how long she lingers as one word, from 1m to 360m"
   repeated        | "an afternoon has only one begin and one arrive"
   before_begin    | "this is earlier than begin"
   after_arrive    | "this is later than arrive"
@@ -50,14 +50,26 @@ pub spec fn fits(day: Afternoon) -> Bool {
   1 + day.interruptions.sum(one => stripes_marked(one.act)) <= stripe_count
 }
 
-// Takes a length such as 12m from the front of the words, if there is one.
-fn take_minutes(edit words: Deque<Text>) -> Minutes {
-  digits = words.first()?.strip_suffix("m") else return usual_linger
-  if digits.is_empty() or not digits.bytes.all(c => c is '0'..='9' | '-' | '.') {
-    return usual_linger
-  }
+table is_unit_of_time(word: Str) -> Bool {
+  "s" or "sec" or "secs" or "second" or "seconds" => true
+  "m" or "min" or "mins" or "minute" or "minutes" => true
+  "h" or "hr" or "hrs" or "hour" or "hours" => true
+  else                                      => false
+}
 
-  number = digits.to_int() else fail Problem.bad_minutes
+// Whether the text starts as "45min", "1.5 hours" or a bare "45" does, and "3 crows" doesn't.
+fn starts_with_length(text: Str) -> Bool {
+  (number, rest) = unicode.split_prefix_where(text, c => c is '0'..='9' | '.' | '-' | '+' | '~')
+  (unit, _) = unicode.split_prefix_where(unicode.trim(rest), c => unicode.script(c) == :latin)
+  number.bytes.any(c => c.is_digit()) and (rest.is_empty() or is_unit_of_time(unit.lower_ascii()))
+}
+
+// Takes a length such as 12m from the front of the words, if there is one. One that's written any
+// other way is refused, or she would linger for the wrong time.
+fn take_minutes(edit words: Deque<Text>) -> Minutes {
+  if not starts_with_length(words.map(word => word).join(" ")) { return usual_linger }
+  length = words[0].lower_ascii()
+  number = length.strip_suffix("m")?.to_int() else fail Problem.bad_minutes
   _ = words.pop_front()
   Minutes.of(number) else fail Problem.bad_minutes
 }

@@ -14,7 +14,7 @@ test "reads each kind of line, in any order" {
 }
 
 test "words aren't mistaken for a length" {
-  words = each("Mum rings", "warm rain", "3 crows land", "m")
+  words = each("Mum rings", "warm rain", "3 crows land", "m", "2nd bus", "2 mères", "...hours")
   expect parse("3:00 linger {words}").interruptions
     == [Interruption { at: 15 * hour, act: :linger(10), words }]
 }
