@@ -13,6 +13,12 @@ test "reads each kind of line, in any order" {
   }
 }
 
+test "lines that end in a bare carriage return aren't lost" {
+  moments = [Interruption { at: 14 * hour + 20 * minute, act: :hurry, words: "Bus." }]
+  first = each("# Sunday", "2:00 begin Go.")
+  expect parse("{first}\r2:20 hurry Bus.\r").interruptions == moments
+}
+
 test "words aren't mistaken for a length" {
   words = each("Mum rings", "warm rain", "3 crows land", "m", "2nd bus", "2 mères", "...hours")
   expect parse("3:00 linger {words}").interruptions
