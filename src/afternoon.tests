@@ -1,4 +1,5 @@
 import ./clock { hour, minute }
+import ./remembered { Steps }
 
 test "reads each kind of line, in any order" {
   text =
@@ -17,6 +18,22 @@ test "lines that end in a bare carriage return aren't lost" {
   moments = [Interruption { at: 14 * hour + 20 * minute, act: :hurry, words: "Bus." }]
   first = each("# Sunday", "2:00 begin Go.")
   expect parse("{first}\r2:20 hurry Bus.\r").interruptions == moments
+}
+
+const endings = ["\n", "\r\n", "\r", "\u{85}", "\u{2028}", "\u{2029}"]
+
+type Ending = Int where 0 <= it < endings.size
+
+test "each line that I see is read, and counted, however it ends" (
+  steps: Steps,
+  ends: [Ending; 10],
+) {
+  plain = "# Sunday\n" + remembered.text(steps)
+  var text = ""
+  for at, line in plain.lines() { text.add(line + endings[ends[at]]) }
+
+  expect parse(text) == parse(plain) and parse(text).interruptions.size == steps.size
+  expect parse(text + "soon") fails BadLine { number: steps.size + 3, problem: :bad_time }
 }
 
 test "words aren't mistaken for a length" {
