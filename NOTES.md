@@ -22,7 +22,8 @@
 ## Other rules that a user would notice
 - A time from 1:00 to 11:59 is after noon unless it says am. `14:40` works too.
 - Lines can be in any order, and ties keep theirs. Blank lines and those that start with # are
-  skipped. A file named `-` is standard input.
+  skipped. A line can end in LF, CR, both, or one of Unicode's line separators. A file named `-` is
+  standard input.
 - A moment before `begin` or after `arrive` is refused, and so is a second of either.
 - Without `begin`, she starts twenty minutes before the first interruption, or two hours before
   `arrive` if that's earlier. With no lines at all, she starts at 2:00.

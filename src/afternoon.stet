@@ -102,10 +102,13 @@ fn parse_line(number: Int, text: Str) -> Line {
   Line { number, at, kind, words: if own_words.is_empty() { usual_words(kind) } else { own_words } }
 }
 
+fn is_line_end(c: Char) -> Bool { c is '\n' | '\r' | '\u{85}' | '\u{2028}' | '\u{2029}' }
+
 // Returns the lines in order of time, leaving out blank ones and comments.
 fn parse_lines(text: Str) -> List<Line> {
   var lines = List<Line>()
-  for index, raw in text.trim_prefix("\u{feff}").lines() {
+  plain = text.trim_prefix("\u{feff}").replace("\r\n", "\n")
+  for index, raw in unicode.split_where(plain, is_line_end) {
     content = unicode.trim(raw)
     if content.is_empty() or content.starts_with("#") { continue }
     line = parse_line(index + 1, content) catch problem {
