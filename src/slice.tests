@@ -116,3 +116,19 @@ test "a piece that's laid out has all its cells, and a gap just where the lower 
     expect_areas(view, areas, 0.001)
   }
 }
+
+// Whether there's batter between the child's finger and thumb, other than what's on the plate.
+fn is_held(cake: Tin, piece: Piece, percent: Int) -> Bool {
+  view = viewer.look(peeling(cake, piece, percent))
+  plate = viewer.look(on_plate(cake, piece.lowest))
+  view.pinch.any(point => view.colors_at(point).size > plate.colors_at(point).size)
+}
+
+test "the hand holds a stripe that runs out before the right wall" {
+  cake = kitchen.cook(afternoon.parse("1:00 begin\n1:00 wait\n1:00 bump\n1:00 bump"), 1).cake
+  expect not cake.columns[width - 1].cells.any(cell => cell.stripe == 3)
+  for percent in [25, 60, 100] {
+    expect is_held(cake, Piece { lowest: 2, highest: 2 }, percent)
+    expect is_held(cake, Piece { lowest: 3, highest: 3 }, percent)
+  }
+}

@@ -51,6 +51,8 @@ data Line { y: F64, words: Text }
 pub type View {
   lines: List<Line> = [],
   shapes: List<Shape> = [],
+  // Points on the line from the tip of the child's finger to the tip of the thumb.
+  pub readonly pinch: List<Point> = [],
   tiles: Map<(Int, Int), List<Int>> = Map(),
 }
 
@@ -110,6 +112,7 @@ fn moved(start: Point, transform: Str) -> Point {
       ("translate", [x, y]) => Point { x: at.x + x, y: at.y + y }
       ("scale", [both]) => Point { x: at.x * both, y: at.y * both }
       ("scale", [x, y]) => Point { x: at.x * x, y: at.y * y }
+      ("rotate", [degrees]) => at.rotated(degrees, Point { x: 0.0, y: 0.0 })
       ("rotate", [degrees, x, y]) => at.rotated(degrees, Point { x, y })
       else => panic("can't follow {step}")
     }
@@ -135,8 +138,8 @@ fn corners(outline: Str) -> List<Point> {
   found
 }
 
-// Sees the type, and the batter and water that have straight sides. That leaves out the stream from
-// the ladle, and all of the fixed artwork.
+// Sees the type, where the hand is, and the batter and water that have straight sides. That leaves
+// out the stream from the ladle, and the rest of the fixed artwork.
 pub fn look(picture: Html) -> View {
   svg = picture.xml()
   var view = View {}, transforms = List<Text>()
@@ -147,6 +150,12 @@ pub fn look(picture: Html) -> View {
     if tag.starts_with("text") {
       y = attribute(tag, "y")?.to_float() else panic("type has a place")
       view.lines.push(Line { y, words: after.replace("&#39;", "'").replace("&amp;", "&") })
+    }
+
+    // In art/hand.svg, the fingertips are at (-12, -27) and (-10, 10), and are 16 wide.
+    if attribute(tag, "href") == "#hand" {
+      placing = transforms.join(" ") + (attribute(tag, "transform") else "")
+      view.pinch = List.filled_by(22, at => moved(Point { x: -11.0, y: F64(at - 19) }, placing))
     }
 
     paint = paint_named(attribute(tag, "fill") else "") else continue
