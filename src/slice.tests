@@ -1,6 +1,7 @@
 import ./afternoon
 import ./kitchen
 import ./remembered
+import ./tin { Place, fully_cooked, steam_heat }
 import ./viewer { Point, View, in_tin, middle_of }
 
 test "a stuck piece gapes exactly where its lower stripe had set" {
@@ -130,5 +131,45 @@ test "the hand holds a stripe that runs out before the right wall" {
   for percent in [25, 60, 100] {
     expect is_held(cake, Piece { lowest: 2, highest: 2 }, percent)
     expect is_held(cake, Piece { lowest: 3, highest: 3 }, percent)
+  }
+}
+
+// How thick a wedge would be at one wall. Below 1, it has run out before there.
+type Thickness = Int where -6 <= it <= 20
+
+// Makes a cake of two stripes that have set, with this many cells of the second in each column.
+fn cake_topped_with(thickness: fn(Int) -> Int) -> Tin {
+  var cake = Tin.new()
+  for stripe in 0..2 {
+    cake.begin_stripe()
+    for x in 0..width {
+      for _ in 0..if stripe == 0 { 15 - thickness(x) / 2 } else { thickness(x) } {
+        cake.add(x)
+        cake.warm(Place { x, y: cake.height(x) - 1 }, steam_heat, fully_cooked)
+        cake.set_next(x)
+      }
+    }
+  }
+
+  cake
+}
+
+test "the hand holds a wedge of any shape" (thin_end: Thickness, is_thin_on_right: Bool) {
+  (left, right) = if is_thin_on_right {
+    (20 - thin_end, thin_end)
+  } else {
+    (thin_end, 20 - thin_end)
+  }
+
+  cake = cake_topped_with(x => max(left + (right - left) * x / width, 0))
+  for percent in [25, 60, 100] {
+    expect is_held(cake, Piece { lowest: 1, highest: 1 }, percent)
+  }
+}
+
+test "the hand holds each piece of an eventful cake" {
+  cake = eventful_cake()
+  for piece in peel.pieces(cake) {
+    for percent in [25, 60, 100] { expect is_held(cake, piece, percent) }
   }
 }
