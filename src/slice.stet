@@ -133,10 +133,19 @@ pub fn hand(x: F64, y: F64, degrees: F64) -> Html {
   "<use href='#hand' transform='translate({x.round()} {y.round()}) rotate({degrees.round()})'/>"
 }
 
+// Returns a piece's last column. One that ran out on a slant ends short of the wall.
+fn tip_of(cake: Tin, piece: Piece) -> Int {
+  for x in reverse 0..width {
+    if not piece.cells(cake, x).is_empty() { return x }
+  }
+
+  panic("a piece has batter")
+}
+
 pub fn peeling(cake: Tin, piece: Piece, percent: Int) -> Html {
   curl = curl_of(piece, percent)
-  (grip_x, grip_y) =
-    curl.place(width - 5, F64(height_under(cake, piece.highest + 1, width - 1) - 4))
+  tip = tip_of(cake, piece)
+  (grip_x, grip_y) = curl.place(tip - 4, F64(height_under(cake, piece.highest + 1, tip) - 4))
   lifted = draw_piece(cake, piece, curl, column => percent == 100 or column > width / 2)
-  "{on_plate(cake, piece.lowest)}{lifted}{hand(grip_x, grip_y, -curl.angle(width).to_degrees())}"
+  "{on_plate(cake, piece.lowest)}{lifted}{hand(grip_x, grip_y, -curl.angle(tip + 1).to_degrees())}"
 }
