@@ -12,3 +12,27 @@ test "long text shrinks and wraps, and loses no letter" {
 test "words can't become markup" {
   expect paragraph("<b>&", area, 20.0).xml().contains(">&lt;b&gt;&amp;<")
 }
+
+// Returns the width of the widest line that's drawn, in a font where a line takes `true_ems`.
+fn widest_drawn(text: Str, true_ems: fn(Str) -> F64) -> F64 {
+  svg = paragraph(text, area, 20.0).xml()
+  size = number_in(svg, "font-size") else panic("type has a size")
+  var widest = 0.0
+  for element in svg.split_text("<text ").list()[1..] {
+    (tag, some(line)) = element.cut('<').0.cut('>') else panic("a tag ends")
+    widest = max(widest, number_in(tag, "textLength") else (true_ems(line) * size))
+  }
+
+  widest
+}
+
+fn number_in(tag: Str, name: Str) -> F64? {
+  (try tag.cut_text("{name}='").1).cut('\'').0.to_float()
+}
+
+// The widths were measured in a browser, in Liberation Serif and Noto Color Emoji.
+test "wide letters and emoji stay inside the area" {
+  (letter, letter_ems) = each(("Ж", 0.916), ("Ω", 0.723), ("❤️", 1.248), ("🚌", 1.248))
+  widest = widest_drawn(letter.repeat(40), line => F64(line.count(letter)) * letter_ems)
+  expect 150.0 < widest <= 300.1
+}
