@@ -36,3 +36,15 @@ test "wide letters and emoji stay inside the area" {
   widest = widest_drawn(letter.repeat(40), line => F64(line.count(letter)) * letter_ems)
   expect 150.0 < widest <= 300.1
 }
+
+test "no line leaves the area, though the viewer's font may make any unusual letter two ems wide" (
+  words: Text,
+  letter: Char,
+  count: u8,
+) {
+  widest = widest_drawn(words + "{letter}".repeat(count), line => {
+    2.0 * F64(line.char_list().count(c => c > 'ÿ' and c is not '‘' | '’' | '“' | '”' | '—' | '…'))
+  })
+
+  expect widest <= 300.1
+}
