@@ -41,7 +41,8 @@
 - The child comes no sooner than twenty minutes after the last stripe is done, when the cake has cooled.
 - A piece that's free hangs clear of the cake, flaps and all. While it's still bending out of a pit,
   it can pass in front of a few cells of the pit's rim.
-- A long caption is set in smaller type to fit the packet, however small. The printed captions are
-  whole, with control characters replaced.
+- A long caption is set in smaller type to fit the packet, however small. A long line with emoji,
+  or in another alphabet, may be squeezed or stretched too. The printed captions are whole, with
+  control characters replaced.
 - Saving replaces `afternoon.svg` and the numbered frames in the folder, and removes the frames that
   follow on from an earlier, longer run. It touches nothing else there.
