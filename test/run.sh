@@ -21,3 +21,16 @@ if cmp -s first/afternoon.svg other/afternoon.svg; then exit 1; fi
 printf '2:00 hurry </text> & "<b>" ]]> \001 \357\277\277\n' | "$PROGRAM" - --out odd > /dev/null
 python3 -c 'import sys, xml.dom.minidom as dom; [dom.parse(name) for name in sys.argv[1:]]' \
   first/afternoon.svg odd/*.svg
+
+# A run that fails while it clears old frames leaves them for the next run to clear.
+cp -r first stuck
+frames=$(ls first/frame-*.svg | wc -l)
+for number in $(seq $((frames + 1)) $((frames + 5))); do echo old > "stuck/frame-$number.svg"; done
+blocked="stuck/frame-$((frames + 3)).svg"
+rm "$blocked" && mkdir -p "$blocked/in-the-way"
+status=0
+"$PROGRAM" --out stuck > /dev/null 2>&1 || status=$?
+test "$status" -eq 3
+rmdir "$blocked/in-the-way"
+"$PROGRAM" --out stuck > /dev/null
+diff -r first stuck
