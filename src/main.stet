@@ -32,6 +32,15 @@ fn read_afternoon(file: cli.FileOrDash?) -> Text {
 
 fn frame_path(folder: Path, number: Int) -> Path { "{folder}/frame-{number.zero_pad(3)}.svg" }
 
+// The last frames of a longer afternoon would seem to be the end of this one.
+fn clear_frames_after(folder: Path, count: Int) {
+  var leftover = count + 1
+  while io.exists(frame_path(folder, leftover)) {
+    io.remove(frame_path(folder, leftover), durable: false)
+    leftover += 1
+  }
+}
+
 fn save_pictures(folder: Path, day: Day) {
   io.make_folders(folder)
   pictures = frames.all(day)
@@ -40,13 +49,7 @@ fn save_pictures(folder: Path, day: Day) {
   }
 
   io.save("{folder}/afternoon.svg", packet.document(film.play(pictures)), durable: false)
-
-  // The last frames of a longer afternoon would seem to be the end of this one.
-  var leftover = pictures.size + 1
-  while io.exists(frame_path(folder, leftover)) {
-    io.remove(frame_path(folder, leftover), durable: false)
-    leftover += 1
-  }
+  clear_frames_after(folder, pictures.size)
 }
 
 fn main() -> u8 {

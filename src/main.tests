@@ -1,4 +1,5 @@
 // These tests run the real main on a simulated machine.
+import system { FakeDisk }
 import server/scenarios { CommandResult, read_file, run_command, write_file }
 import ./remembered
 
@@ -45,6 +46,18 @@ test "it saves numbered frames, and clears only those left from a longer afterno
 
     expect read_file("out/letter.txt") == "mine"
   })
+}
+
+test "wherever the clearing is cut short, the next run leaves just its own frames"
+    with Fs, Disk, FileInfo, FileControl = FakeDisk.new() {
+  io.make_folders("out")
+  for number in 1..=8 { io.save(frame_path("out", number), "old") }
+  Fs.failing_changes = [each(0..5)]
+  expect clear_frames_after("out", 3) fails _
+
+  count = each(1..=3)
+  clear_frames_after("out", count)
+  expect io.list_names("out") == List.filled_by(count, at => "frame-00{at + 1}.svg")
 }
 
 test "it says so if the pictures can't be saved" with scenarios {
