@@ -34,10 +34,13 @@ fn frame_path(folder: Path, number: Int) -> Path { "{folder}/frame-{number.zero_
 
 // The last frames of a longer afternoon would seem to be the end of this one.
 fn clear_frames_after(folder: Path, count: Int) {
-  var leftover = count + 1
-  while io.exists(frame_path(folder, leftover)) {
-    io.remove(frame_path(folder, leftover), durable: false)
-    leftover += 1
+  var last = count
+  while io.exists(frame_path(folder, last + 1)) { last += 1 }
+
+  // Going backward leaves no gap in the numbers if this is cut short, so the next run finds the
+  // rest.
+  for number in reverse count + 1..last + 1 {
+    io.remove(frame_path(folder, number), durable: false)
   }
 }
 
