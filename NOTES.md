@@ -7,6 +7,15 @@
 - **How many interruptions fit in an afternoon?** Each stripe is captioned with one moment, and the
   first is her hopeful pour. That leaves eight, of which a hurry marks two. An afternoon that needs
   more is refused, so that no memory is dropped silently.
+- **Can an afternoon start in the morning?** `11:40` and `09:40` are read as pm, so `11:40 wait` comes
+  eleven hours after `12:10 bump`, with no warning. They could be read as am instead, or refused.
+- **Should the cake always be nine stripes, if that keeps the child waiting?** Her own stripes go last
+  when no lull has room. With `2:00 begin`, a `wait` every 19 minutes until 3:16 and `3:45 arrive`,
+  the child is shown at 4:18. She could squeeze them in earlier, and hold up my moments instead.
+- **May a piece pass in front of the cake?** While it bends out of a pit, it can hide a few cells of
+  the rim for half a second. Avoiding that would mean squashing the cells that fill the pit.
+- **Whose are the numbered frames in the folder?** Any `frame-NNN.svg` that follows on from this run's
+  is removed, even if another program made it. Saving could refuse a folder that it didn't fill.
 
 ## Rules that must always hold
 1. A cell that has set keeps its color, and its place.
@@ -28,21 +37,23 @@
 - Without `begin`, she starts twenty minutes before the first interruption, or two hours before
   `arrive` if that's earlier. With no lines at all, she starts at 2:00.
 - She pours a ladle at each moment's time. If she's still busy with the stripe before, which takes
-  five to eight minutes to set, or longer if it's marbled, the moment waits its turn, and its caption
+  five to ten minutes to set, or longer if it's marbled, the moment waits its turn, and its caption
   has the later time.
 - A hurry pours on a stripe that's three and a half minutes old. Both stripes get its caption.
-- She lingers for 1 to 360 minutes, which is noon to six. One minute is too short for the lid to drip.
+- She lingers for 1 to 360 minutes, which is noon to six. One minute is too short for the lid to drip,
+  and the drips of two minutes sometimes heal.
 - The length comes straight after `linger`. A number there that's alone or has a unit of time, as in
-  `45min` or `1 hour`, is refused unless it's written like `45m`. Any other number is part of my words.
+  `45min` or `1 hour`, is refused unless it's written like `45m`. Any other number is part of my words,
+  so `linger for 45m` and `linger 45 Rain` both last ten minutes.
 - Before each pour she blots the water and straightens the tin, so the next stripe fills any pits or
   slant. Knocks tip the tin one way on odd stripes and the other way on even ones. After two in a row,
   the second stripe can run out before it reaches the wall.
 - Her own small events go in the longest lulls, or last if no lull has room.
 - The child comes no sooner than twenty minutes after the last stripe is done, when the cake has cooled.
-- A piece that's free hangs clear of the cake, flaps and all. While it's still bending out of a pit,
-  it can pass in front of a few cells of the pit's rim.
+- A piece that's free hangs clear of the cake, flaps and all. The hand holds it by its right-hand tip.
 - A long caption is set in smaller type to fit the packet, however small. A long line with emoji,
   or in another alphabet, may be squeezed or stretched too. The printed captions are whole, with
   control characters replaced.
 - Saving replaces `afternoon.svg` and the numbered frames in the folder, and removes the frames that
-  follow on from an earlier, longer run. It touches nothing else there.
+  follow on from an earlier, longer run, up to the first number that's missing. It touches nothing
+  else there.
