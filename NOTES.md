@@ -9,9 +9,9 @@
   more is refused, so that no memory is dropped silently.
 - **Can an afternoon start in the morning?** `11:40` and `09:40` are read as pm, so `11:40 wait` comes
   eleven hours after `12:10 bump`, with no warning. They could be read as am instead, or refused.
-- **Should the cake always be nine stripes, if that keeps the child waiting?** Her own stripes go last
-  when no lull has room. With `2:00 begin`, a `wait` every 19 minutes until 3:16 and `3:45 arrive`,
-  the child is shown at 4:18. She could squeeze them in earlier, and hold up my moments instead.
+- **Who waits when no lull has room for her own stripes?** Here they go last, so the child does. With
+  `2:00 begin`, a `wait` every 19 minutes until 3:16 and `3:45 arrive`, the child is shown at 4:18.
+  She could squeeze them in earlier, at the risk of holding up my moments instead.
 - **May a piece pass in front of the cake?** While it bends out of a pit, it can hide a few cells of
   the rim for half a second. Avoiding that would mean squashing the cells that fill the pit.
 - **Whose are the numbered frames in the folder?** Any `frame-NNN.svg` that follows on from this run's
