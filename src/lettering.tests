@@ -48,3 +48,7 @@ test "no line leaves the area, though the viewer's font may make any unusual let
 
   expect widest <= 300.1
 }
+
+test "a run of marks that can't be broken is squeezed into the area" {
+  expect widest_drawn("\u{9cb}".repeat(28), line => F64(line.char_count())) <= 300.1
+}
