@@ -79,8 +79,8 @@ pub fn paragraph(text: Str, area: Area, largest: F64) -> Html {
     y = middle + (F64(at) - F64(lines.size - 1) / 2.0) * size * line_spacing
     x = area.x + area.width / 2
     if may_overflow(line, F64(area.width) / size) {
-      // This makes the viewer draw the line as long as it was guessed to be.
-      length = (ems(line) * size).to_fixed(1)
+      // This makes the viewer draw the line as long as it was guessed to be, within the area.
+      length = min(ems(line) * size, F64(area.width)).to_fixed(1)
       rows.push("""
         <text x='{x}' y='{y.to_fixed(1)}' textLength='{length}' lengthAdjust='spacingAndGlyphs'>{line}</text>
         """)
