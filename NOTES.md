@@ -1,19 +1,8 @@
 # Notes
 
 ## Open questions about the spec
-- **What does the hand lift when a seam had set in only some places?** The spec says that stripes
-  peel apart "exactly where" the lower one had set. Here that's decided for each column of cells.
-  Two stripes that are stuck anywhere come away together, and gape wherever the lower one had set.
-- **How many interruptions fit in an afternoon?** Each stripe is captioned with one moment, and the
-  first is her hopeful pour. That leaves eight, of which a hurry marks two. An afternoon that needs
-  more is refused, so that no memory is dropped silently.
 - **Can an afternoon start in the morning?** `11:40` and `09:40` are read as pm, so `11:40 wait` comes
   eleven hours after `12:10 bump`, with no warning. They could be read as am instead, or refused.
-- **Who waits when no lull has room for her own stripes?** Here they go last, so the child does. With
-  `2:00 begin`, a `wait` every 19 minutes until 3:16 and `3:45 arrive`, the child is shown at 4:18.
-  She could squeeze them in earlier, at the risk of holding up my moments instead.
-- **May a piece pass in front of the cake?** While it bends out of a pit, it can hide a few cells of
-  the rim for half a second. Avoiding that would mean squashing the cells that fill the pit.
 - **Whose are the numbered frames in the folder?** Any `frame-NNN.svg` that follows on from this run's
   is removed, even if another program made it. Saving could refuse a folder that it didn't fill.
 
@@ -36,6 +25,7 @@
 - A moment before `begin` or after `arrive` is refused, and so is a second of either.
 - Without `begin`, she starts twenty minutes before the first interruption, or two hours before
   `arrive` if that's earlier. With no lines at all, she starts at 2:00.
+- An afternoon that needs more than eight stripes after the first is refused.
 - She pours a ladle at each moment's time. If she's still busy with the stripe before, which takes
   five to ten minutes to set, or longer if it's marbled, the moment waits its turn, and its caption
   has the later time.
@@ -48,9 +38,12 @@
 - Before each pour she blots the water and straightens the tin, so the next stripe fills any pits or
   slant. Knocks tip the tin one way on odd stripes and the other way on even ones. After two in a row,
   the second stripe can run out before it reaches the wall.
-- Her own small events go in the longest lulls, or last if no lull has room.
+- Her own small events go in the longest lulls, or last if no lull has room. My moments come first,
+  even if the child must then wait for the cake.
 - The child comes no sooner than twenty minutes after the last stripe is done, when the cake has cooled.
-- A piece that's free hangs clear of the cake, flaps and all. The hand holds it by its right-hand tip.
+- Stripes that are stuck anywhere lift together, and gape wherever the lower one had set.
+- A piece that's bending out of a pit may pass in front of the rim. One that's free hangs clear of
+  the cake, flaps and all. The hand holds it by its right-hand tip.
 - A long caption is set in smaller type to fit the packet, however small. A long line with emoji,
   or in another alphabet, may be squeezed or stretched too. The printed captions are whole, with
   control characters replaced.

@@ -26,6 +26,13 @@ test "moments with room between them happen on time" {
   expect clock.show(day.arrival.at) == "5:00 pm"
 }
 
+test "when no lull has room, her own stripes go last and the child waits" {
+  day = cooked("2:00 begin\n2:19 wait a\n2:38 wait b\n2:57 wait c\n3:16 wait d\n3:45 arrive")
+  expect day.pours[1..5].map(pour => "{clock.show(pour.time)} {pour.turn.words}")
+    == ["2:19 pm a", "2:38 pm b", "2:57 pm c", "3:16 pm d"]
+  expect clock.show(day.arrival.at) == "4:18 pm"
+}
+
 test "a hurried stripe has set at the walls, and is stuck in the middle" {
   day = cooked("2:00 begin\n2:15 hurry")
   heights = day.cake.beds[2].heights
