@@ -48,6 +48,34 @@ test "it saves numbered frames, and clears only those left from a longer afterno
   })
 }
 
+test "another animation in the folder is left as it was" with scenarios {
+  set_time_limit(120s)
+  theirs = "<svg xmlns='http://www.w3.org/2000/svg'><circle r='9'/></svg>\n"
+  with_tool(() => {
+    for number in 1..=200 { write_file("out/frame-{number.zero_pad(3)}.svg", theirs) }
+    result = run_command("--out out")
+    expect result.exit_code == 3 and result.stdout == "" and result.stderr.contains("frame-001.svg")
+    for number in 1..=200 {
+      expect read_file("out/frame-{number.zero_pad(3)}.svg") == theirs
+    }
+
+    expect read_file("out/afternoon.svg") is none
+  })
+}
+
+test "a frame of someone else's is refused, even where this run wouldn't reach" with scenarios {
+  set_time_limit(120s)
+  with_tool(() => {
+    write_file(
+      "pictures/frame-400.svg",
+      "<svg xmlns='http://www.w3.org/2000/svg'><circle r='9'/></svg>\n",
+    )
+    result = run_command("--out pictures")
+    expect result.exit_code == 3 and result.stdout == "" and result.stderr.contains("frame-400.svg")
+    expect read_file("pictures/frame-001.svg") is none
+  })
+}
+
 test "wherever the clearing is cut short, the next run leaves just its own frames"
     with Fs, Disk, FileInfo, FileControl = FakeDisk.new() {
   io.make_folders("out")
