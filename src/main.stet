@@ -4,9 +4,9 @@ import io
 import printf
 import system
 import ./afternoon { BadLine }
-import ./film
+import ./film { Frame }
 import ./frames
-import ./kitchen { Day }
+import ./kitchen
 import ./packet
 import ./story
 
@@ -44,9 +44,8 @@ fn clear_frames_after(folder: Path, count: Int) {
   }
 }
 
-fn save_pictures(folder: Path, day: Day) {
+fn save_pictures(folder: Path, pictures: [Frame]) {
   io.make_folders(folder)
-  pictures = frames.all(day)
   for at, frame in pictures {
     io.save(frame_path(folder, at + 1), packet.document(frame.picture), durable: false)
   }
@@ -70,7 +69,9 @@ fn main() -> u8 {
 
   day = kitchen.cook(remembered, options.seed)
   if options.out is some(folder) {
-    save_pictures(folder.path(), day) catch e { return io.report(3, "nine-stripes: {e}") }
+    save_pictures(folder.path(), frames.all(day)) catch e {
+      return io.report(3, "nine-stripes: {e}")
+    }
   }
 
   for line in story.tell(day) { Console.print(printf.replace_control_chars(line)) }

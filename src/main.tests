@@ -1,4 +1,5 @@
 // These tests run the real main on a simulated machine.
+import file_details
 import system { FakeDisk }
 import server/scenarios { CommandResult, read_file, run_command, write_file }
 import ./remembered
@@ -74,6 +75,89 @@ test "a frame of someone else's is refused, even where this run wouldn't reach" 
     expect result.exit_code == 3 and result.stdout == "" and result.stderr.contains("frame-400.svg")
     expect read_file("pictures/frame-001.svg") is none
   })
+}
+
+// Names in a folder, and whether saving has to ask whose they are.
+const names = [
+  ("afternoon.svg", true),
+  ("frame-000.svg", true),
+  ("frame-001.svg", true),
+  ("frame-002.svg", true),
+  ("frame-003.svg", true),
+  ("frame-004.svg", true),
+  ("frame-400.svg", true),
+  ("frame-0001.svg", true),
+  ("frame-99999999999999999999.svg", true),
+  ("frame-01.svg", false),
+  ("frame-+01.svg", false),
+  ("frame-001a.svg", false),
+  ("frame-001.png", false),
+  ("frame-001.svg.bak", false),
+  ("my-frame-001.svg", false),
+  ("Afternoon.svg", false),
+  ("letter.txt", false),
+]
+
+type Name = Int where 0 <= it < names.size
+type Thing = ours | drawing | review | collage | empty | binary | folder | link | broken_link
+
+const two_frames = [Frame { picture: "one", tenths: 1 }, Frame { picture: "two", tenths: 1 }]
+
+fn old_picture() -> Text { packet.document("old") }
+
+fn put(path: Path, thing: Thing) {
+  match thing {
+    :ours => io.save(path, old_picture())
+    :drawing => io.save(path, "<svg>{"<circle r='9'/>".repeat(99)}</svg>")
+    :review =>
+      io.save(path, "<svg><text>An Afternoon in Nine Stripes: sow thinly, wait</text></svg>")
+    :collage => io.save(path, "<svg>{old_picture()}</svg>")
+    :empty => io.save(path, "")
+    :binary => io.save(path, List.filled(999, u8(0xff)))
+    :folder => io.make_folders(path)
+    :link => file_details.make_symlink("favorite.svg", path)
+    :broken_link => file_details.make_symlink("nowhere.svg", path)
+  }
+}
+
+// Anything that's written or replaced gets another Stat.
+fn listing() -> List<(Text, io.Stat)> { io.list("out").map(entry => (entry.name, entry.stat)) }
+
+// Fills a folder and saves into it. Only our own pictures may change, and nothing if it's refused.
+fn expect_spared(things: [(Text, Bool, Thing)]) {
+  io.make_folders("out")
+  io.save("out/favorite.svg", old_picture())
+  for (name, _, thing) in things { put("out/{name}", thing) }
+  in_the_way = things.filter(((_, matters, thing)) => matters and thing != :ours)
+  before = listing()
+
+  save_pictures("out", two_frames) catch e {
+    expect in_the_way.any(((name, _, _)) => "{e}".contains(name))
+    expect listing() == before
+    return
+  }
+
+  expect in_the_way.is_empty()
+  expect io.read_text("out/frame-002.svg") == packet.document("two")
+  for (name, stat) in before {
+    is_ours = things.has((name, true, :ours))
+    expect is_ours or listing().has((name, stat))
+  }
+}
+
+test "whatever one thing is in the folder, saving spares it unless it's ours"
+    with Fs, Disk, FileInfo, FileControl = FakeDisk.new() {
+  (name, matters) = each(names)
+  expect_spared([(name, matters, each(Thing.all))])
+}
+
+test "among our own pictures, saving spares everything else" (
+  ours: Set<Name>,
+  others: Map<Name, Thing>,
+) with Fs, Disk, FileInfo, FileControl = FakeDisk.new() {
+  var things = others
+  for at in ours { _ = things.get_or_insert(at, :ours) }
+  expect_spared(things.map((at, thing) => ("{names[at].0}", names[at].1, thing)))
 }
 
 test "wherever the clearing is cut short, the next run leaves just its own frames"
