@@ -3,8 +3,6 @@
 ## Open questions about the spec
 - **Can an afternoon start in the morning?** `11:40` and `09:40` are read as pm, so `11:40 wait` comes
   eleven hours after `12:10 bump`, with no warning. They could be read as am instead, or refused.
-- **Whose are the numbered frames in the folder?** Any `frame-NNN.svg` that follows on from this run's
-  is removed, even if another program made it. Saving could refuse a folder that it didn't fill.
 
 ## Rules that must always hold
 1. A cell that has set keeps its color, and its place.
@@ -16,6 +14,7 @@
    captioned with the moment that marked it.
 6. Every moment that I supply gets a stripe, in my own words, or I'm told why it can't.
 7. The same afternoon and seed always give the same pictures.
+8. Saving never overwrites or removes a file that isn't one of this program's pictures.
 
 ## Other rules that a user would notice
 - A time from 1:00 to 11:59 is after noon unless it says am. `14:40` works too.
@@ -47,6 +46,7 @@
 - A long caption is set in smaller type to fit the packet, however small. A long line with emoji,
   or in another alphabet, may be squeezed or stretched too. The printed captions are whole, with
   control characters replaced.
-- Saving replaces `afternoon.svg` and the numbered frames in the folder, and removes the frames that
-  follow on from an earlier, longer run, up to the first number that's missing. It touches nothing
-  else there.
+- Saving replaces its own `afternoon.svg` and numbered frames, and removes those that follow on from
+  an earlier, longer run, up to the first number that's missing. It touches nothing else there.
+- A link, a folder or an unreadable file with a picture's name is refused like anyone else's file, and
+  so is a folder that can't be listed. On a disk that ignores capitals, `Frame-001.svg` is such a name.

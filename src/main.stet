@@ -24,6 +24,13 @@ data Options {
 Options is cli.Cli { afternoon as "AFTERNOON", out as "-o --out FOLDER" }
 
 type NotText {}
+type NotOurs { path: Text }
+
+NotOurs is Shown {
+  fn text(self) -> LogLine {
+    "{@path} isn't one of this program's pictures, so it's in the way"
+  }
+}
 
 fn read_afternoon(file: cli.FileOrDash?) -> Text {
   named = file else return saturday
@@ -31,6 +38,29 @@ fn read_afternoon(file: cli.FileOrDash?) -> Text {
 }
 
 fn frame_path(folder: Path, number: Int) -> Path { "{folder}/frame-{number.zero_pad(3)}.svg" }
+
+fn is_picture_name(name: Str) -> Bool {
+  if name == "afternoon.svg" { return true }
+  number = name.strip_prefix("frame-")?.strip_suffix(".svg") else return false
+  number.size >= 3 and number.bytes.all(c => c.is_digit())
+}
+
+// Fails if there's anything at this path but one of our pictures. We never save a link or a folder.
+fn check_not_theirs(path: Path) {
+  found = io.stat_no_follow(path) else return
+  is_ours = found.kind == :file
+    and io.open(path).read_exact(0, packet.opening.size) is some(start)
+    and start == packet.opening.bytes
+  if not is_ours { fail NotOurs { path: path.display() } }
+}
+
+fn check_folder(folder: Path) {
+  for listed in io.list_names(folder) {
+    // On a disk that ignores capitals, saving afternoon.svg would replace Afternoon.svg.
+    name = listed.lower_ascii()
+    if is_picture_name(name) { check_not_theirs("{folder}/{name}") }
+  }
+}
 
 // The last frames of a longer afternoon would seem to be the end of this one.
 fn clear_frames_after(folder: Path, count: Int) {
@@ -46,6 +76,7 @@ fn clear_frames_after(folder: Path, count: Int) {
 
 fn save_pictures(folder: Path, pictures: [Frame]) {
   io.make_folders(folder)
+  check_folder(folder)
   for at, frame in pictures {
     io.save(frame_path(folder, at + 1), packet.document(frame.picture), durable: false)
   }

@@ -36,13 +36,14 @@ test "an afternoon that can't be read or understood is refused" with scenarios {
 
 test "it saves numbered frames, and clears only those left from a longer afternoon" with scenarios {
   set_time_limit(120s)
+  old_frame = old_picture()
   with_tool(() => {
-    for number in 1..=400 { write_file("out/frame-{number.zero_pad(3)}.svg", "old") }
+    for number in 1..=400 { write_file("out/frame-{number.zero_pad(3)}.svg", old_frame) }
     write_file("out/letter.txt", "mine")
     expect run_command("--out out").exit_code == 0
     expect read_file("out/frame-001.svg") is some(svg) and svg.contains("sow thinly, wait")
     for number in 1..=400 {
-      expect read_file("out/frame-{number.zero_pad(3)}.svg") != "old"
+      expect read_file("out/frame-{number.zero_pad(3)}.svg") != old_frame
     }
 
     expect read_file("out/letter.txt") == "mine"
@@ -160,10 +161,34 @@ test "among our own pictures, saving spares everything else" (
   expect_spared(things.map((at, thing) => ("{names[at].0}", names[at].1, thing)))
 }
 
+test "a picture that the first version saved is still ours"
+    with Fs, Disk, FileInfo, FileControl = FakeDisk.new() {
+  start = """
+    <svg xmlns='http://www.w3.org/2000/svg' viewBox='0 0 840 1200' fill='#57432f'
+      font-family="Georgia, 'Liberation Serif', 'Times New Roman', serif">
+    <defs>
+      <radialGradient id="sun-faded" cx=".42" cy=".4" r=".8">
+    """
+  io.make_folders("out")
+  for number in 1..=3 { io.save(frame_path("out", number), start) }
+  save_pictures("out", two_frames)
+  expect io.list_names("out") == ["afternoon.svg", "frame-001.svg", "frame-002.svg"]
+}
+
+test "on a disk that ignores capitals, a name in capitals is in the way too"
+    with Fs, Disk, FileInfo, FileControl = FakeDisk.new() {
+  Fs.ignores_case = true
+  io.make_folders("out")
+  put("out/{each("Afternoon.svg", "FRAME-002.SVG")}", :drawing)
+  before = listing()
+  expect save_pictures("out", two_frames) fails NotOurs { .. }
+  expect listing() == before
+}
+
 test "wherever the clearing is cut short, the next run leaves just its own frames"
     with Fs, Disk, FileInfo, FileControl = FakeDisk.new() {
   io.make_folders("out")
-  for number in 1..=8 { io.save(frame_path("out", number), "old") }
+  for number in 1..=8 { io.save(frame_path("out", number), old_picture()) }
   Fs.failing_changes = [each(0..5)]
   expect clear_frames_after("out", 3) fails _
 

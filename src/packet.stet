@@ -59,6 +59,15 @@ pub fn caption(heading: Str, words: Str, remark: Str) -> Html {
     """
 }
 
+// Every picture that was ever saved starts with these bytes, which is how we know our own. If
+// `document` comes to start another way, the pictures that start this way are still ours.
+pub const opening: Str = """
+  <svg xmlns='http://www.w3.org/2000/svg' viewBox='0 0 840 1200' fill='#57432f'
+    font-family="Georgia, 'Liberation Serif', 'Times New Roman', serif">
+  <defs>
+    <radialGradient id="sun-faded"
+  """
+
 // Returns a whole SVG file, with `content` printed on the packet.
 pub fn document(content: Html) -> Text uses nothing {
   page: Html = """
@@ -72,3 +81,4 @@ pub fn document(content: Html) -> Text uses nothing {
 }
 
 expect document(caption("No. 1", "A bus.", "Level.")).contains("sow thinly, wait")
+expect document("").starts_with(opening)

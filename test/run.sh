@@ -22,15 +22,25 @@ printf '2:00 hurry </text> & "<b>" ]]> \001 \357\277\277\n' | "$PROGRAM" - --out
 python3 -c 'import sys, xml.dom.minidom as dom; [dom.parse(name) for name in sys.argv[1:]]' \
   first/afternoon.svg odd/*.svg
 
-# A run that fails while it clears old frames leaves them for the next run to clear.
-cp -r first stuck
+# Anything else with a picture's name stops the run before it changes the folder.
+cp -r other stuck
 frames=$(ls first/frame-*.svg | wc -l)
-for number in $(seq $((frames + 1)) $((frames + 5))); do echo old > "stuck/frame-$number.svg"; done
+for number in $(seq $((frames + 1)) $((frames + 5))); do
+  cp first/frame-001.svg "stuck/frame-$number.svg"
+done
 blocked="stuck/frame-$((frames + 3)).svg"
-rm "$blocked" && mkdir -p "$blocked/in-the-way"
-status=0
-"$PROGRAM" --out stuck > /dev/null 2>&1 || status=$?
-test "$status" -eq 3
-rmdir "$blocked/in-the-way"
+for make in mkdir mkfifo touch 'ln -s ../first/frame-001.svg'; do
+  rm -r "$blocked" && $make "$blocked"
+  before=$(ls -Ali stuck)
+  status=0
+  "$PROGRAM" --out stuck > story 2> complaint || status=$?
+  test "$status" -eq 3
+  test ! -s story
+  grep -q "$blocked" complaint
+  test "$(ls -Ali stuck)" = "$before"
+done
+
+# Once it's out of the way, the next run replaces or clears all of the older pictures.
+rm "$blocked" && cp first/frame-001.svg "$blocked"
 "$PROGRAM" --out stuck > /dev/null
 diff -r first stuck
