@@ -1,6 +1,7 @@
 // The command: reads an afternoon, cooks it, draws it, and tells it backward.
 import cli
 import io
+import markup
 import printf
 import system
 import ./afternoon { BadLine }
@@ -9,6 +10,11 @@ import ./frames
 import ./kitchen
 import ./packet
 import ./story
+
+// No file is replaced or removed until it has passed the check, and nothing else can change one.
+claim before io.save(path, _, _) { check_not_theirs(path) returned _ }
+claim before io.remove(path, _) { check_not_theirs(path) returned _ }
+claim never uses files except [files.read, io.make_folders, io.save, io.remove]
 
 const program = "nine-stripes"
 const saturday: Str = embed "../afternoons/saturday.txt"
@@ -70,18 +76,24 @@ fn clear_frames_after(folder: Path, count: Int) {
   // Going backward leaves no gap in the numbers if this is cut short, so the next run finds the
   // rest.
   for number in reverse count + 1..last + 1 {
-    io.remove(frame_path(folder, number), durable: false)
+    path = frame_path(folder, number)
+    check_not_theirs(path)
+    io.remove(path, durable: false)
   }
 }
 
+fn save_picture(path: Path, picture: Html) {
+  check_not_theirs(path)
+  io.save(path, packet.document(picture), durable: false)
+}
+
+// The whole folder is checked first, so that a refusal changes nothing. Each file is checked again
+// in its turn, since another program may have written it meanwhile.
 fn save_pictures(folder: Path, pictures: [Frame]) {
   io.make_folders(folder)
   check_folder(folder)
-  for at, frame in pictures {
-    io.save(frame_path(folder, at + 1), packet.document(frame.picture), durable: false)
-  }
-
-  io.save("{folder}/afternoon.svg", packet.document(film.play(pictures)), durable: false)
+  for at, frame in pictures { save_picture(frame_path(folder, at + 1), frame.picture) }
+  save_picture("{folder}/afternoon.svg", film.play(pictures))
   clear_frames_after(folder, pictures.size)
 }
 

@@ -185,6 +185,15 @@ test "on a disk that ignores capitals, a name in capitals is in the way too"
   expect listing() == before
 }
 
+test "a file that turns up after the folder was checked is spared too"
+    with Fs, Disk, FileInfo, FileControl = FakeDisk.new() {
+  io.make_folders("out")
+  io.save("out/frame-001.svg", "theirs")
+  expect save_picture("out/frame-001.svg", "ours") fails NotOurs { .. }
+  expect clear_frames_after("out", 0) fails NotOurs { .. }
+  expect io.read_text("out/frame-001.svg") == "theirs"
+}
+
 test "wherever the clearing is cut short, the next run leaves just its own frames"
     with Fs, Disk, FileInfo, FileControl = FakeDisk.new() {
   io.make_folders("out")
