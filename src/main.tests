@@ -34,6 +34,59 @@ test "an afternoon that can't be read or understood is refused" with scenarios {
   })
 }
 
+test "a time that could be morning or night is refused" with scenarios {
+  (input, number) = each(
+    ("11:40 wait She puts the rice on.\n12:10 bump The cat.\n", 1),
+    ("09:30 begin\n12:00 arrive\n", 1),
+    ("2:00 begin\n07:00 arrive\n", 2),
+  )
+  with_tool(() => {
+    result = run_command("-", input: input)
+    expect result.exit_code == 1 and result.stdout == ""
+    expect result.stderr.contains("line {number}: ") and result.stderr.contains("am or pm")
+  })
+}
+
+test "a day can run from morning to midnight, if its times are clear" with scenarios {
+  set_time_limit(120s)
+  input = """
+    11:20am begin Go.
+    11:40 am wait One.
+    12:10 wait Two.
+    1:00 wait Three.
+    02:30 wait Four.
+    6:59 wait Five.
+    19:15 wait Six.
+    7:40pm wait Seven.
+    23:00 wait Eight.
+    11:59 PM arrive Mei.
+    """
+  stdout = """
+    11:59 pm  Mei.
+    11:00 pm  Eight.
+              No. 9, green. Level, and not a mark on it.
+     7:40 pm  Seven.
+              No. 8, white. Level, and not a mark on it.
+     7:15 pm  Six.
+              No. 7, pink. Level, and not a mark on it.
+     6:59 pm  Five.
+              No. 6, green. Level, and not a mark on it.
+     2:30 pm  Four.
+              No. 5, white. Level, and not a mark on it.
+     1:00 pm  Three.
+              No. 4, pink. Level, and not a mark on it.
+    12:10 pm  Two.
+              No. 3, green. Level, and not a mark on it.
+    11:40 am  One.
+              No. 2, white. Level, and not a mark on it.
+    11:20 am  Go.
+              No. 1, pink. Level, and not a mark on it.
+    """
+  with_tool(() => {
+    expect run_command("-", input: input) == CommandResult { stdout: stdout + "\n" }
+  })
+}
+
 test "it saves numbered frames, and clears only those left from a longer afternoon" with scenarios {
   set_time_limit(120s)
   old_frame = old_picture()
