@@ -36,6 +36,35 @@ test "each line that I see is read, and counted, however it ends" (
   expect parse(text + "soon") fails BadLine { number: steps.size + 3, problem: :bad_time }
 }
 
+test "any time is read as it's meant, or refused if that isn't clear" {
+  zeros = each("", "0")
+  for hours in 1..24 {
+    for minutes in 0..60 {
+      written = "{zeros}{hours}:{minutes.zero_pad(2)}"
+      meant = match hours {
+        1..=6 => some(hours + 12)
+        7..=11 => none
+        else => some(hours)
+      }
+
+      expect_time(written, meant, minutes)
+      if hours <= 12 {
+        for am in ["am", " AM"] { expect_time(written + am, hours % 12, minutes) }
+        for pm in ["PM", " pm"] { expect_time(written + pm, hours % 12 + 12, minutes) }
+      }
+    }
+  }
+}
+
+fn expect_time(written: Str, hours: Int?, minutes: Int) {
+  day = parse("# Sunday\n{written} begin") catch e {
+    expect hours is none and e.number == 2 and e.problem.message.contains("am or pm")
+    return
+  }
+
+  expect hours is some(meant) and day.beginning.at == meant * hour + minutes * minute
+}
+
 test "words aren't mistaken for a length" {
   words = each("Mum rings", "warm rain", "3 crows land", "m", "2nd bus", "2 mères", "...hours")
   expect parse("3:00 linger {words}").interruptions
