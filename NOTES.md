@@ -1,9 +1,5 @@
 # Notes
 
-## Open questions about the spec
-- **Can an afternoon start in the morning?** `11:40` and `09:40` are read as pm, so `11:40 wait` comes
-  eleven hours after `12:10 bump`, with no warning. They could be read as am instead, or refused.
-
 ## Rules that must always hold
 1. A cell that has set keeps its color, and its place.
 2. Stripes peel apart exactly where the lower one had set before the next was poured.
@@ -17,7 +13,6 @@
 8. Saving never overwrites or removes a file that isn't one of this program's pictures.
 
 ## Other rules that a user would notice
-- A time from 1:00 to 11:59 is after noon unless it says am. `14:40` works too.
 - Lines can be in any order, and ties keep theirs. Blank lines and those that start with # are
   skipped. A line can end in LF, CR, both, or one of Unicode's line separators. A file named `-` is
   standard input.

@@ -17,6 +17,7 @@ pub data Afternoon { beginning: Memory, interruptions: List<Interruption>, arriv
 
 pub table Problem | message: Str {
   bad_time        | "start with a time, such as 2:40 or 11:30am"
+  unclear_time    | "say whether this is am or pm, as in 9:30am"
   bad_act         | "after the time, write begin, wait, hurry, linger, bump or arrive"
   bad_minutes     | "write how long she lingers as one word, from 1m to 360m"
   repeated        | "an afternoon has only one begin and one arrive"
@@ -80,7 +81,12 @@ fn take_time(edit words: Deque<Text>) -> Int {
     text.add(suffix)
   }
 
-  clock.parse(text) else fail Problem.bad_time
+  clock.parse(text) catch e {
+    match e {
+      :malformed => fail Problem.bad_time
+      :unclear => fail Problem.unclear_time
+    }
+  }
 }
 
 fn parse_line(number: Int, text: Str) -> Line {
