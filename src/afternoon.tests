@@ -81,6 +81,11 @@ test "a length can be in capitals, like the rest of the line" {
     == [Interruption { at: 15 * hour, act: :linger(30), words: "RAIN" }]
 }
 
+test "she lingers for 45m if that's what I write" {
+  expect parse("3:00 linger for 45m Rain.").interruptions
+    == [Interruption { at: 15 * hour, act: :linger(45), words: "Rain." }]
+}
+
 // Ways that someone might write a unit of time, and its seconds.
 const units = [
   ("m", 60),

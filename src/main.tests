@@ -87,6 +87,57 @@ test "a day can run from morning to midnight, if its times are clear" with scena
   })
 }
 
+// Seven stripes with nothing to mark them, and how they're told.
+const seven_stripes: Str = """
+  2:00 begin Go.
+  2:15 wait One.
+  2:30 wait Two.
+  2:45 wait Three.
+  3:00 wait Four.
+  3:15 wait Five.
+  3:30 wait Six.
+  """
+
+const seven_captions: Str = """
+   3:30 pm  Six.
+            No. 7, pink. Level, and not a mark on it.
+   3:15 pm  Five.
+            No. 6, green. Level, and not a mark on it.
+   3:00 pm  Four.
+            No. 5, white. Level, and not a mark on it.
+   2:45 pm  Three.
+            No. 4, pink. Level, and not a mark on it.
+   2:30 pm  Two.
+            No. 3, green. Level, and not a mark on it.
+   2:15 pm  One.
+            No. 2, white. Level, and not a mark on it.
+   2:00 pm  Go.
+            No. 1, pink. Level, and not a mark on it.
+  """
+
+fn expect_ending(lines: Str, captions: Str) {
+  expect run_command("-", input: "{seven_stripes}\n{lines}\n")
+    == CommandResult { stdout: "{captions}\n{seven_captions}\n" }
+}
+
+test "the word for leads up to a length, or else stays in my words" with scenarios {
+  set_time_limit(120s)
+  captions = """
+     5:20 pm  A small hand comes over the edge of the table.
+     4:15 pm  Rain.
+              No. 9, green. Drips from the lid left 6 pits.
+     3:45 pm  for a while, at the gate.
+              No. 8, white. Drips from the lid left 5 pits.
+    """
+  with_tool(() => {
+    expect_ending("3:45 linger for a while, at the gate.\n4:15 linger For 45m Rain.", captions)
+    expect run_command("-", input: "2:00 begin\n2:20 linger for 45 minutes\n") == CommandResult {
+      exit_code: 1,
+      stderr: "nine-stripes: line 2: write how long she lingers as one word, from 1m to 360m\n",
+    }
+  })
+}
+
 test "it saves numbered frames, and clears only those left from a longer afternoon" with scenarios {
   set_time_limit(120s)
   old_frame = old_picture()
