@@ -103,17 +103,41 @@ const units = [
 test "she lingers for as long as I say, or I'm told that she can't" (count: u8) {
   (unit, seconds) = each(units)
   spelling = if each(false, true) { unit.upper_ascii() } else { unit }
+  lead_in = each("", "for ", "FOR ")
   about = each("", "~")
   gap = each("", " ", "-", "\u{a0}")
   after = each("", " Rain.", ", rain", "\u{3000}雨", "雨")
   length = "{about}{count}{gap}{spelling}"
-  day = parse("3:00 linger {length}{after}") catch e {
+  day = parse("3:00 linger {lead_in}{length}{after}") catch e {
     expect e == BadLine { number: 1, problem: :bad_minutes }
     return
   }
 
   expect day.interruptions[0].act is :linger(minutes) and minutes * minute == count * seconds
   expect not day.interruptions[0].words.contains(length)
+}
+
+test "every length that's allowed is read exactly, with or without for" {
+  lead_in = each("", "for ", "For ", "fOR\t ")
+  (after, words) =
+    each((" Rain.", "Rain."), (" for luck", "for luck"), ("", usual_words(:interrupt(:linger(1)))))
+  for minutes in 1..=360 {
+    expect parse("3:00 linger {lead_in}{minutes}m{after}").interruptions
+      == [Interruption { at: 15 * hour, act: :linger(minutes), words }]
+  }
+}
+
+test "a length that's refused is refused after for too" {
+  rest = each("0m", "361m", "2.5m", "45", "45min Rain.", "1 hour", "30m, rain")
+  expect parse("3:00 linger for {rest}") fails BadLine { number: 1, problem: :bad_minutes }
+}
+
+test "for stays in my words unless it's between linger and a length" {
+  words =
+    each("for", "For a while", "for 3 crows", "for 45 Rain", "for for 45m", "forty 45m", "for45m")
+  expect parse("3:00 linger {words}").interruptions
+    == [Interruption { at: 15 * hour, act: :linger(10), words }]
+  expect parse("3:00 wait for 45m").interruptions[0].words == "for 45m"
 }
 
 test "she begins in good time if the file doesn't say when" {
