@@ -26,9 +26,8 @@
 - A hurry pours on a stripe that's three and a half minutes old. Both stripes get its caption.
 - She lingers for 1 to 360 minutes, which is noon to six. One minute is too short for the lid to drip,
   and the drips of two minutes sometimes heal.
-- The length comes straight after `linger`. A number there that's alone or has a unit of time, as in
-  `45min` or `1 hour`, is refused unless it's written like `45m`. Any other number is part of my words,
-  so `linger for 45m` and `linger 45 Rain` both last ten minutes.
+- A number after `linger` or `linger for` that's alone or has a unit of time, as in `45min` or
+  `1 hour`, is refused unless it's written like `45m`. Any other number is part of my words.
 - Before each pour she blots the water and straightens the tin, so the next stripe fills any pits or
   slant. Knocks tip the tin one way on odd stripes and the other way on even ones. After two in a row,
   the second stripe can run out before it reaches the wall.

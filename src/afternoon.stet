@@ -65,10 +65,13 @@ fn starts_with_length(text: Str) -> Bool {
   number.bytes.any(c => c.is_digit()) and (rest.is_empty() or is_unit_of_time(unit.lower_ascii()))
 }
 
-// Takes a length such as 12m from the front of the words, if there is one. One that's written any
-// other way is refused, or she would linger for the wrong time.
+// Takes a length such as "12m" or "for 12m" from the front of the words, if there is one. One
+// that's written any other way is refused, or she would linger for the wrong time.
 fn take_minutes(edit words: Deque<Text>) -> Minutes {
-  if not starts_with_length(words.map(word => word).join(" ")) { return usual_linger }
+  has_for = words.first()?.lower_ascii() is some("for")
+  rest = words.map(word => word)[if has_for { 1 } else { 0 }..].join(" ")
+  if not starts_with_length(rest) { return usual_linger }
+  if has_for { _ = words.pop_front() }
   length = words[0].lower_ascii()
   number = length.strip_suffix("m")?.to_int() else fail Problem.bad_minutes
   _ = words.pop_front()
