@@ -78,6 +78,19 @@ test "a hurry covers a stripe at three and a half minutes, and an early child wa
   expect day.arrival.at == done.time + 20 * minute
 }
 
+test "she's at the window from when the ladle is empty, for just as long as I wrote" {
+  set_time_limit(120s)
+  day = cooked("2:00 begin\n2:00 linger 1m\n2:00 linger\n2:00 linger 21m\n2:00 wait")
+  for at, minutes in [1, 10, 21] {
+    (poured, next) = (day.pours[at + 1].time, day.pours[at + 2].time)
+    last_seen = day.scenes.last_where(scene => scene.doing == :at_window and scene.time <= next)
+    expect last_seen?.time == poured + 24 + 60 * minutes
+  }
+
+  // By then the stripe has set, so she pours the next as soon as she's back.
+  expect day.pours[4].time == day.pours[3].time + 24 + 60 * 21
+}
+
 test "each stripe's bed is where the cake had set as the ladle tipped" {
   var kitchen = Kitchen { time: 0, steamer: Steamer.new(1) }
   for stripe, turn in plan.turns(afternoon.parse(remembered.eventful)) {

@@ -138,6 +138,18 @@ test "the word for leads up to a length, or else stays in my words" with scenari
   })
 }
 
+test "the child waits out a long lingering on the last stripe" with scenarios {
+  set_time_limit(120s)
+  captions = """
+     5:50 pm  A small hand comes over the edge of the table.
+     4:00 pm  Rain.
+              No. 9, green. Drips from the lid left 6 pits.
+     3:45 pm  Seven.
+              No. 8, white. Level, and not a mark on it.
+    """
+  with_tool(() => expect_ending("3:45 wait Seven.\n4:00 linger 90m Rain.", captions))
+}
+
 test "it saves numbered frames, and clears only those left from a longer afternoon" with scenarios {
   set_time_limit(120s)
   old_frame = old_picture()

@@ -11,4 +11,7 @@ set -eu
 
 "$PROGRAM" longest --out pictures > story
 test "$(grep -c 'Drips from the lid' story)" -eq 8
+
+# Eight lingerings of six hours, eight pours of 24 seconds, and twenty minutes to cool.
+head -n 1 story | grep -q '^12:22 am'
 test -s pictures/afternoon.svg
