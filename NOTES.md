@@ -11,6 +11,7 @@
 6. Every moment that I supply gets a stripe, in my own words, or I'm told why it can't.
 7. The same afternoon and seed always give the same pictures.
 8. Saving never overwrites or removes a file that isn't one of this program's pictures.
+9. She stays at the window for just as long as I wrote.
 
 ## Other rules that a user would notice
 - Lines can be in any order, and ties keep theirs. Blank lines and those that start with # are
@@ -24,8 +25,8 @@
   five to ten minutes to set, or longer if it's marbled, the moment waits its turn, and its caption
   has the later time.
 - A hurry pours on a stripe that's three and a half minutes old. Both stripes get its caption.
-- She lingers for 1 to 360 minutes, which is noon to six. One minute is too short for the lid to drip,
-  and the drips of two minutes sometimes heal.
+- A lingering starts once the ladle is empty, 24 seconds after it tips. One minute is too short for
+  the lid to drip, and the drips of two minutes sometimes heal.
 - A number after `linger` or `linger for` that's alone or has a unit of time, as in `45min` or
   `1 hour`, is refused unless it's written like `45m`. Any other number is part of my words.
 - Before each pour she blots the water and straightens the tin, so the next stripe fills any pits or

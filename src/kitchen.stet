@@ -4,7 +4,7 @@ import ./afternoon { Afternoon, Memory }
 import ./clock { minute }
 import ./lid { wiping_seconds }
 import ./plan { Turn, cooling_seconds, hurried_seconds, keeps_hurries_whole }
-import ./steamer { Steamer, ladleful }
+import ./steamer { Steamer, ladleful, pour_seconds }
 import ./tin {
   Tin, amount, is_all_set, is_bed_of, is_firm, keeps_set_cells, stays_set, stripe_count,
 }
@@ -24,6 +24,11 @@ pub data Scene { time: Int, doing: Doing, steamer: Steamer }
 // `onto` is the tin as it was when the ladle tipped.
 pub data Pour { time: Int, turn: Turn, onto: ProofOnly<Tin> }
 
+// What she was doing in each second since she began.
+pub spec data Diary { began: Int, seconds: List<Doing> }
+
+spec fn Diary.end(self) -> Int { @began + @seconds.size }
+
 // All that happened. `cake` is the tin as the child finds it. Only `cook` can make one, so these
 // rules hold for whatever is drawn or told.
 pub type Day {
@@ -31,6 +36,7 @@ pub type Day {
   pub readonly scenes: List<Scene>,
   pub readonly arrival: Memory,
   pub readonly cake: Tin,
+  diary: ProofOnly<Diary>,
 }
   // The cake has set, and is one full ladle of each of nine stripes.
   claim @pours.size == stripe_count and is_all_set(@cake)
@@ -38,6 +44,7 @@ pub type Day {
   claim scenes_lead_to(@scenes, @cake, @arrival.at)
   claim pours_lead_to(@pours, @cake, @arrival.at)
   claim keeps_hurries_whole(@pours.map(pour => pour.turn))
+  claim lingers_as_written(@pours, @diary) and @diary.end() <= @arrival.at
 
 // The scenes are in order of time, and a cell that has set in one is the same ever after.
 pub spec fn scenes_lead_to(scenes: [Scene], tin: Tin, time: Int) -> Bool {
@@ -63,13 +70,43 @@ pub spec fn pours_lead_to(pours: [Pour], tin: Tin, time: Int) -> Bool {
   }
 }
 
+// She goes to the window when the ladle is empty. If she doesn't linger, she's back at once.
+spec fn leaves_at(pour: Pour) -> Int { pour.time + pour_seconds }
+
+spec fn back_at(pour: Pour) -> Int {
+  leaves_at(pour) + if pour.turn.manner is :linger(minutes) { 60 * minutes } else { 0 }
+}
+
+// She's at the window for every second of each lingering, and for no other. Each is over before she
+// pours again, and before the diary ends.
+pub spec fn lingers_as_written(pours: [Pour], diary: Diary) -> Bool {
+  (every stripe, pour in pours {
+    diary.began <= pour.time
+      and back_at(pour) <= diary.end()
+      and (stripe == 0 or back_at(pours[stripe - 1]) <= pour.time)
+  })
+    and every at, doing in diary.seconds {
+      (doing == :at_window)
+        == any pour in pours { leaves_at(pour) <= diary.began + at < back_at(pour) }
+    }
+}
+
+// The diary has only grown, and all that it has gained is this.
+spec fn only_did(before: Diary, after: Diary, doing: Doing) -> Bool {
+  after.began == before.began
+    and before.seconds.size <= after.seconds.size
+    and every at, done in after.seconds { done == (before.seconds.get(at) else doing) }
+}
+
 type Kitchen {
   time: Int,
   steamer: Steamer,
   doing: Doing = :tending,
   pours: List<Pour> = [],
   scenes: List<Scene> = [],
+  diary: ProofOnly<Diary>,
 }
+  claim @diary.end() == @time
   claim scenes_lead_to(@scenes, @steamer.tin, @time)
   claim pours_lead_to(@pours, @steamer.tin, @time)
   claim every method except [take_turn] { only_waited(old self, self) }
@@ -92,6 +129,14 @@ spec fn is_ready_to_pour(kitchen: Kitchen) -> Bool {
     }
 }
 
+fn Kitchen.new(time: Int, seed: Int) -> Kitchen {
+  Kitchen {
+    time,
+    steamer: Steamer.new(seed),
+    diary: proof_only(Diary { began: time, seconds: [] }),
+  }
+}
+
 fn Kitchen.seconds_since_pour(self) -> Int { @time - @pours[@pours.size - 1].time }
 
 fn Kitchen.seconds_since_scene(self) -> Int? { @time - try @scenes.last()?.time }
@@ -112,7 +157,8 @@ fn Kitchen.is_worth_a_scene(self) -> Bool {
 }
 
 fn Kitchen.spend_second(edit self, doing: Doing) {
-  claim @time == old @time + 1
+  claim @time == old @time + 1 and only_did(old @diary, @diary, doing)
+  claim @steamer.seconds_to_pour == max((old @steamer).seconds_to_pour - 1, 0)
 
   // She wipes the lid as soon as she's back from the window, and then often enough to keep it dry.
   if doing == :tending and (@doing == :at_window or @time % wiping_seconds == 0) {
@@ -122,25 +168,32 @@ fn Kitchen.spend_second(edit self, doing: Doing) {
   @doing = doing
   @steamer.tick()
   @time += 1
+  @diary = proof_only(Diary { began: @diary.began, seconds: @diary.seconds + [@doing] })
   if @is_worth_a_scene() { @keep_scene() }
 }
 
 fn Kitchen.spend_until(edit self, time: Int, doing: Doing) {
-  claim @time >= time
+  claim @time == max(old @time, time) and only_did(old @diary, @diary, doing)
 
   while @time < time { @spend_second(doing) }
 }
 
 fn Kitchen.take_turn(edit self, turn: Turn) {
-  proved require is_ready_to_pour(self)
-  claim is_ready_to_pour(self)
+  proved require is_ready_to_pour(self) and lingers_as_written(@pours, @diary)
+  claim is_ready_to_pour(self) and lingers_as_written(@pours, @diary)
   claim @pours.map(pour => pour.turn) == (old @pours).map(pour => pour.turn) + [turn]
 
   @spend_until(turn.due, :tending)
   start = @time
   @pours.push(Pour { time: start, turn, onto: proof_only(@steamer.tin) })
   @steamer.tip_ladle()
-  while @steamer.is_pouring() { @spend_second(:pouring) }
+  spec tipped = @diary
+  while @steamer.is_pouring() {
+    invariant @time + @steamer.seconds_to_pour == start + pour_seconds
+    invariant only_did(tipped, @diary, :pouring)
+
+    @spend_second(:pouring)
+  }
 
   match turn.manner {
     :patient | :rushed => {}
@@ -155,11 +208,18 @@ fn Kitchen.take_turn(edit self, turn: Turn) {
     }
   }
 
-  while not @steamer.tin.has_set() { @spend_second(:tending) }
+  while not @steamer.tin.has_set() {
+    invariant lingers_as_written(@pours, @diary)
+
+    @spend_second(:tending)
+  }
+
   @keep_scene()
 }
 
 fn Kitchen.cool(edit self) {
+  claim only_did(old @diary, @diary, :cooling)
+
   @steamer.turn_off()
   for _ in 0..2 {
     @spend_until(@time + cooling_seconds / 2, :cooling)
@@ -174,10 +234,10 @@ pub fn cook(day: Afternoon, seed: Int) -> Day uses nothing {
   claim plan.follows(result.pours.map(pour => pour.turn), plan.cues(day))
   claim result.arrival.words == day.arrival.words and result.arrival.at >= day.arrival.at
 
-  var kitchen = Kitchen { time: day.beginning.at, steamer: Steamer.new(seed) }
+  var kitchen = Kitchen.new(day.beginning.at, seed)
   turns = plan.turns(day)
   for turn in turns {
-    invariant is_ready_to_pour(kitchen)
+    invariant is_ready_to_pour(kitchen) and lingers_as_written(kitchen.pours, kitchen.diary)
 
     kitchen.take_turn(turn)
   }
@@ -190,5 +250,6 @@ pub fn cook(day: Afternoon, seed: Int) -> Day uses nothing {
     scenes: kitchen.scenes,
     arrival: Memory { at: max(day.arrival.at, kitchen.time), words: day.arrival.words },
     cake: kitchen.steamer.tin,
+    diary: kitchen.diary,
   }
 }

@@ -92,7 +92,7 @@ test "she's at the window from when the ladle is empty, for just as long as I wr
 }
 
 test "each stripe's bed is where the cake had set as the ladle tipped" {
-  var kitchen = Kitchen { time: 0, steamer: Steamer.new(1) }
+  var kitchen = Kitchen.new(0, 1)
   for stripe, turn in plan.turns(afternoon.parse(remembered.eventful)) {
     before = copy kitchen.steamer.tin
     kitchen.take_turn(Turn { ..turn, due: 0 })

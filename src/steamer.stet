@@ -31,7 +31,7 @@ pub type Steamer {
   pub readonly puddles: Puddles = Puddles.new(),
   // The columns that drops fell on in the last second.
   pub readonly drops: List<Int> = [],
-  seconds_to_pour: Int = 0,
+  pub readonly seconds_to_pour: Int = 0,
   eddies: List<Eddy> = [],
   rng: random.Rng,
 }
@@ -124,6 +124,8 @@ fn Steamer.drip(edit self) {
 }
 
 pub fn Steamer.tick(edit self) {
+  claim @seconds_to_pour == max(old @seconds_to_pour - 1, 0)
+
   if @is_pouring() { @pour() }
   @drip()
   flow.spread(edit @tin, @tilt)
