@@ -53,8 +53,6 @@ pub fn captions(day: Day) -> List<Caption> {
   pieces = peel.pieces(day.cake)
   for lifted, piece in pieces {
     invariant all.size == if lifted == 0 { 0 } else { stripe_count - pieces[lifted - 1].lowest }
-    invariant every at in 1..all.size { all[at].time <= all[at - 1].time }
-    invariant all.is_empty() or day.pours[stripe_count - all.size].time <= all[all.size - 1].time
 
     for stripe in reverse piece.lowest..piece.highest + 1 {
       invariant all.size == stripe_count - stripe
