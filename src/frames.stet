@@ -4,13 +4,13 @@ import ./clock
 import ./diagram
 import ./film { Frame }
 import ./harvest
-import ./kitchen { Day, Scene }
+import ./kitchen { Day, Event, Scene }
 import ./packet
 import ./peel { Piece }
 import ./room
 import ./slice
 import ./story
-import ./tin { Place, Stripe, degree, stripe_count, width }
+import ./tin { Place, degree, stripe_count, width }
 
 // How the newest batter is getting on.
 fn progress(scene: Scene) -> Text {
@@ -53,15 +53,15 @@ fn arrival(day: Day) -> Html {
     """
 }
 
-// The kitchen goes back to the stripe's moment, a little faded, while the hand lifts it.
-fn peeling(day: Day, piece: Piece, stripe: Stripe, percent: Int) -> Html {
-  caption = story.caption(day, stripe)
-  pose = room.pose_for(day.pours[stripe].turn.manner)
-  heading = "{clock.show(caption.time)} · {story.stripe_name(stripe)}"
+// The kitchen goes back to one of the piece's moments, a little faded, while the hand lifts it.
+fn peeling(day: Day, piece: Piece, event: Event, percent: Int) -> Html {
+  pose = room.pose_for(event.act)
+  heading = "{clock.show(event.at)} · {story.stripe_name(event.stripe)}"
   """
-    <g opacity='.6'>{room.draw(caption.time, pose, pose == :running)}</g>
+    <g opacity='.6'>{room.draw(event.at, pose, pose == :running)}</g>
     {diagram.ruler()}{diagram.sowing_times(day.pours[..piece.lowest])}
-    {slice.peeling(day.cake, piece, percent)}{packet.caption(heading, caption.words, caption.mark)}
+    {slice.peeling(day.cake, piece, percent)}
+    {packet.caption(heading, event.words, story.caption(day, event.stripe).mark)}
     """
 }
 
@@ -80,12 +80,15 @@ pub fn all(day: Day) -> List<Frame> uses nothing {
 
   frames.push(Frame { picture: arrival(day), tenths: time_to_read })
   for piece in peel.pieces(day.cake) {
-    for percent in [25, 60] {
-      frames.push(Frame { picture: peeling(day, piece, piece.highest, percent), tenths: glimpse })
-    }
+    events = day.events.filter(event => piece.lowest <= event.stripe <= piece.highest)
+    for at, event in events.reversed() {
+      if at == 0 {
+        for percent in [25, 60] {
+          frames.push(Frame { picture: peeling(day, piece, event, percent), tenths: glimpse })
+        }
+      }
 
-    for stripe in reverse piece.lowest..=piece.highest {
-      frames.push(Frame { picture: peeling(day, piece, stripe, 100), tenths: time_to_read })
+      frames.push(Frame { picture: peeling(day, piece, event, 100), tenths: time_to_read })
     }
   }
 

@@ -53,14 +53,12 @@ test "the steaming tells the moments from the first to the last" {
   ]
 }
 
-// Each stripe of the eventful day, with its caption and the piece that it comes away in.
+// Each moment of the eventful day: its stripe, its caption and the piece that it comes away in.
 const peeled = [
   (8, "2:20 PM · NO. 9, GREEN: Cups.", Piece { lowest: 8, highest: 8 }),
   (7, "2:05 PM · NO. 8, WHITE: Taxi.", Piece { lowest: 6, highest: 7 }),
-  (6, "2:05 PM · NO. 7, PINK: Taxi.", Piece { lowest: 6, highest: 7 }),
   (5, "1:50 PM · NO. 6, GREEN: Dog.", Piece { lowest: 5, highest: 5 }),
   (4, "1:35 PM · NO. 5, WHITE: Bus.", Piece { lowest: 3, highest: 4 }),
-  (3, "1:35 PM · NO. 4, PINK: Bus.", Piece { lowest: 3, highest: 4 }),
   (2, "1:20 PM · NO. 3, GREEN: Elbow.", Piece { lowest: 2, highest: 2 }),
   (1, "1:10 PM · NO. 2, WHITE: Window.", Piece { lowest: 1, highest: 1 }),
   (0, "1:00 PM · NO. 1, PINK: First.", Piece { lowest: 0, highest: 0 }),

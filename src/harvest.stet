@@ -20,8 +20,8 @@ fn label(caption: Caption, names: Str, top: Int, height: Int) -> Html {
   middle = top + height / 2
   reach = height / 4  // How far the words may extend above and below the middle.
   area = Area { x: 424, y: middle - reach, width: 350, height: 2 * reach }
-  words = lettering.paragraph(caption.words, area, 17.0)
-  heading = "{clock.show(caption.time)} · {names}"
+  words = lettering.paragraph(caption.events[0].words, area, 17.0)
+  heading = "{clock.show(caption.events[0].at)} · {names}"
   """
     <g text-anchor='middle' font-size='12'>
     <text x='599' y='{middle - reach - 5}' letter-spacing='1.2' fill='#a45d5e'>{heading.upper_ascii()}</text>

@@ -1,6 +1,6 @@
 // Grandmother's afternoon. She only chooses when to pour, whether to wipe the lid and how the tin
 // stands. What that does to the cake is up to the steamer.
-import ./afternoon { Afternoon, Memory }
+import ./afternoon { Act, Afternoon, Memory }
 import ./clock { minute }
 import ./lid { wiping_seconds }
 import ./plan { Turn, cooling_seconds, hurried_seconds, keeps_hurries_whole }
@@ -24,6 +24,9 @@ pub data Scene { time: Int, doing: Doing, steamer: Steamer }
 // `onto` is the tin as it was when the ladle tipped.
 pub data Pour { time: Int, turn: Turn, onto: ProofOnly<Tin> }
 
+// A moment, and the stripe that was the newest when it happened.
+pub data Event { at: Int, act: Act, words: Text, stripe: Int }
+
 // What she was doing in each second since she began.
 pub spec data Diary { began: Int, seconds: List<Doing> }
 
@@ -33,6 +36,7 @@ spec fn Diary.end(self) -> Int { @began + @seconds.size }
 // rules hold for whatever is drawn or told.
 pub type Day {
   pub readonly pours: List<Pour>,
+  pub readonly events: List<Event>,
   pub readonly scenes: List<Scene>,
   pub readonly arrival: Memory,
   pub readonly cake: Tin,
@@ -103,6 +107,7 @@ type Kitchen {
   steamer: Steamer,
   doing: Doing = :tending,
   pours: List<Pour> = [],
+  events: List<Event> = [],
   scenes: List<Scene> = [],
   diary: ProofOnly<Diary>,
 }
@@ -178,6 +183,17 @@ fn Kitchen.spend_until(edit self, time: Int, doing: Doing) {
   while @time < time { @spend_second(doing) }
 }
 
+// A hurry belongs to its upper stripe.
+fn act_of(manner: plan.Manner) -> Act? {
+  match manner {
+    :patient => :wait
+    :cut_short => none
+    :rushed => :hurry
+    :linger(minutes) => :linger(minutes)
+    :bump => :bump
+  }
+}
+
 fn Kitchen.take_turn(edit self, turn: Turn) {
   proved require is_ready_to_pour(self) and lingers_as_written(@pours, @diary)
   claim is_ready_to_pour(self) and lingers_as_written(@pours, @diary)
@@ -187,6 +203,10 @@ fn Kitchen.take_turn(edit self, turn: Turn) {
   start = @time
   @pours.push(Pour { time: start, turn, onto: proof_only(@steamer.tin) })
   @steamer.tip_ladle()
+  if act_of(turn.manner) is some(act) {
+    @events.push(Event { at: start, act, words: turn.words, stripe: @pours.size - 1 })
+  }
+
   spec tipped = @diary
   while @steamer.is_pouring() {
     invariant @time + @steamer.seconds_to_pour == start + pour_seconds
@@ -247,6 +267,7 @@ pub fn cook(day: Afternoon, seed: Int) -> Day uses nothing {
   kitchen.cool()
   Day {
     pours: kitchen.pours,
+    events: kitchen.events,
     scenes: kitchen.scenes,
     arrival: Memory { at: max(day.arrival.at, kitchen.time), words: day.arrival.words },
     cake: kitchen.steamer.tin,

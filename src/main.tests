@@ -10,10 +10,11 @@ test "it tells my afternoon backward, in my words" with scenarios {
   with_tool(() => {
     write_file("mine", "1:00 begin Go.\n1:12 hurry The \u{1b}gate!\n3:00 arrive Mei.")
     lines = run_command("mine").stdout.lines().map(line => "{line}")
-    expect lines.size == 19 and lines[0] == " 3:00 pm  Mei."
-    expect lines[13] == " 1:12 pm  The \u{fffd}gate!" and lines[15] == lines[13]
+    expect lines.size == 18 and lines[0] == " 3:00 pm  Mei."
+    expect lines[13] == " 1:12 pm  The \u{fffd}gate!"
+      and lines[15].trim().starts_with("No. 2, white.")
     expect lines[14].trim().starts_with("No. 3, green. Marbled with the white")
-    expect lines[17..] == [" 1:00 pm  Go.", "          No. 1, pink. Level, and not a mark on it."]
+    expect lines[16..] == [" 1:00 pm  Go.", "          No. 1, pink. Level, and not a mark on it."]
   })
 }
 

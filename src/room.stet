@@ -1,5 +1,6 @@
 // The little picture of the kitchen above the diagram: the clock, the window and who is where.
 import markup
+import ./afternoon { Act }
 import ./clock { hour }
 import ./kitchen { Doing }
 import ./plan { Manner }
@@ -16,11 +17,11 @@ pub fn pose_while(doing: Doing, manner: Manner) -> Pose {
   }
 }
 
-// The pose that a stripe is remembered by.
-pub fn pose_for(manner: Manner) -> Pose {
-  match manner {
-    :patient => :ladling
-    :cut_short | :rushed => :running
+// The pose that a moment is remembered by.
+pub fn pose_for(act: Act) -> Pose {
+  match act {
+    :wait => :ladling
+    :hurry => :running
     :linger(_) => :at_window
     :bump => :startled
   }

@@ -59,13 +59,11 @@ test "an eventful day is told with each flaw's side and size" {
     "No. 9, green. Level, and not a mark on it.",
     "2:05 pm  Taxi.",
     "No. 8, white. Marbled with the pink for 32 mm. The two won't part.",
-    "2:05 pm  Taxi.",
     "No. 7, pink. Marbled with the white for 32 mm.",
     "1:50 pm  Dog.",
     "No. 6, green. Set on a slant, 5 mm higher on the left.",
     "1:35 pm  Bus.",
     "No. 5, white. Marbled with the pink for 38 mm. The two won't part.",
-    "1:35 pm  Bus.",
     "No. 4, pink. Marbled with the white for 38 mm.",
     "1:20 pm  Elbow.",
     "No. 3, green. Set on a slant, 5 mm higher on the right.",
@@ -92,12 +90,13 @@ test "the day runs backward, and each mark is on the stripe of its moment" (
   expect_true_of_the_cells(day)
   all = captions(day)
   expect all.map(one => Int(one.stripe)) == [8, 7, 6, 5, 4, 3, 2, 1, 0]
-  expect all.map(one => -one.time).is_sorted()
-  expect all[8]
-    == Caption { stripe: 0, time: 13 * clock.hour, words: "first", mark: describe(:level) }
+  expect all.flat_map(one => one.events).map(event => -event.at).is_sorted()
+  expect all[8].events.map(event => timed(event.at, event.words)) == [" 1:00 pm  first"]
+  expect all[8].mark == describe(:level)
 
   for at, step in steps {
-    own = all.filter(one => one.words == "moment {at}")
+    expect tell(day).count(line => line.ends_with("moment {at}")) == 1
+    own = all.filter(one => day.pours[one.stripe].turn.words == "moment {at}")
     expect own.size == step.trouble.stripes
     for one in own {
       mark = marks.find(day.cake, one.stripe)
@@ -110,7 +109,7 @@ test "the day runs backward, and each mark is on the stripe of its moment" (
     }
   }
 
-  for one in all.filter(one => not one.words.starts_with("moment")) {
+  for one in all.filter(one => not day.pours[one.stripe].turn.words.starts_with("moment")) {
     expect marks.find(day.cake, one.stripe) is :level | :levels_the_last
   }
 }
