@@ -1,51 +1,77 @@
 import ./afternoon
 import ./remembered
 import ./tin { Color }
-import ./viewer { Point }
+import ./viewer { Bounds, Point }
 
 test "the harvest lists the moments from the last to the first" {
   day = kitchen.cook(afternoon.parse("2:00 begin Early\n2:15 hurry Middle\n2:40 bump Late"), 1)
   svg = draw(day).xml()
   places = [">Late<", ">Middle<", ">Early<"].filter_map(words => svg.find_bytes(words))
   expect places.size == 3 and places.is_sorted()
-  expect svg.contains("2:15 PM · NO. 3, GREEN &amp; NO. 2, WHITE")
+  lines = viewer.look(draw(day)).lines_between(0, 1200)
+  labels = ["2:15 PM", "NO. 3, GREEN", "NO. 2, WHITE"]
+  expect lines.filter(line => labels.has(line)).join(" ") == labels.join(" ")
 }
 
-test "each piece lies beside its own caption, and all the batter is there" {
-  day = kitchen.cook(afternoon.parse(remembered.eventful), 1)
-  view = viewer.look(draw(day))
-  var top = 232
-  for (lowest, highest, heading, words) in [
-    (8, 8, "2:20 PM · NO. 9, GREEN", "Cups."),
-    (6, 7, "2:05 PM · NO. 8, WHITE & NO. 7, PINK", "Taxi."),
-    (5, 5, "1:50 PM · NO. 6, GREEN", "Dog."),
-    (3, 4, "1:35 PM · NO. 5, WHITE & NO. 4, PINK", "Bus."),
-    (2, 2, "1:20 PM · NO. 3, GREEN", "Elbow."),
-    (1, 1, "1:10 PM · NO. 2, WHITE", "Window."),
-    (0, 0, "1:00 PM · NO. 1, PINK", "First."),
-  ] {
-    height = 93 * (highest - lowest + 1)
-    expect view.lines_between(top, top + height)
-      == [heading, words, story.caption(day, highest).mark]
+// Returns where the dotted line above each row is, and then where the ribbon starts.
+fn rules(picture: Html) -> List<Int> {
+  svg = picture.xml()
+  svg.split_text("<path d='M76 ").list()[1..].filter_map(rest => rest.cut('H').0.to_int()) + [1076]
+}
 
-    // No flap hangs from the middle columns.
-    for x in 40..104 {
-      for y, cell in day.cake.columns[x].cells {
-        if not (lowest <= cell.stripe <= highest) { continue }
-        above_middle = F64(y - 5 * (lowest + highest + 1)) + 0.5
-        place = Point {
-          x: 78.0 + 4.0 * scale * (F64(x) + 0.5),
-          y: F64(top + height / 2) - 4.0 * scale * above_middle,
-        }
+fn words_of(lines: [Text]) -> List<Text> { lines.join(" ").words().map(word => "{word}") }
 
-        expect view.colors_at(place) == [Color.all[cell.stripe % 3]]
+fn expect_laid_out(day: Day) {
+  (view, edges) = (viewer.look(draw(day)), rules(draw(day)))
+  expect view.misplaced_lines(Bounds { left: 416.0, top: 215.0, right: 788.0, bottom: 1076.0 })
+    == []
+  expect view.lines_between(215, edges[0]).has(clock.show(day.arrival.at).upper_ascii())
+  expect edges.is_sorted() and edges.size == peel.pieces(day.cake).size + 1
+
+  for at, piece in peel.pieces(day.cake) {
+    var labels = List<Text>(), texts = List<Text>()
+    for stripe in reverse piece.lowest..=piece.highest {
+      for event in day.events.reversed().filter(one => one.stripe == stripe) {
+        labels.push(clock.show(event.at).upper_ascii())
+        texts.push(event.words)
       }
+
+      labels.push(story.stripe_name(stripe).upper_ascii())
+      texts.push(story.caption(day, stripe).mark)
     }
 
-    top += height
+    lines = view.lines_between(edges[at], edges[at + 1])
+    expect lines.filter(line => labels.has(line)) == labels
+    expect words_of(lines.filter(line => not labels.has(line))) == words_of(texts)
+
+    // The piece keeps clear of the lines above and below it.
+    (top, bottom) = view.batter_between(edges[at], edges[at + 1])
+    expect F64(edges[at] + 2) <= top and bottom <= F64(edges[at + 1] - 2)
+
+    peak = day.cake.columns
+        .map(column => column.cells.count(cell => cell.stripe <= piece.highest))
+        .max()
+      else 0
+    for x, column in day.cake.columns {
+      has_flap =
+        day.cake.beds[piece.lowest + 1..piece.highest + 1].any(bed => bed.heights[x] is not none)
+      for y, cell in column.cells {
+        if has_flap or not (piece.lowest <= cell.stripe <= piece.highest) { continue }
+        place = Point {
+          x: 78.0 + 4.0 * scale * (F64(x) + 0.5),
+          y: top + 4.0 * scale * (F64(peak - y) - 0.5),
+        }
+
+        expect place.y < bottom and view.colors_at(place) == [Color.all[cell.stripe % 3]]
+      }
+    }
   }
 
   for color in Color.all {
     expect (view.area(color) / (scale * scale)).round() == 3.0 * 1440.0
   }
+}
+
+test "each piece lies beside its own moments, and all the batter is there" {
+  expect_laid_out(kitchen.cook(afternoon.parse(remembered.eventful), 1))
 }

@@ -5,6 +5,8 @@ import unicode/wrapping
 
 pub data Area { x: Int, y: Int, width: Int, height: Int }
 
+pub data Style { is_italic: Bool = true, is_centered: Bool = true }
+
 const line_spacing = 1.22
 
 // SVG can't measure text, so these widths, in ems, are on the wide side for a serif italic. Any
@@ -70,14 +72,14 @@ fn fit(text: Str, area: Area, largest: F64) -> (F64, List<Text>) {
   }
 }
 
-// Draws the text in italics, centered in the area.
-pub fn paragraph(text: Str, area: Area, largest: F64) -> Html {
+// Draws the text halfway down the area, in centered italics unless the style says otherwise.
+pub fn paragraph(text: Str, area: Area, largest: F64, style: Style = Style {}) -> Html {
   (size, lines) = fit(text, area, largest)
   middle = F64(area.y) + F64(area.height) / 2.0 + size * 0.3
   var rows = List<Html>()
   for at, line in lines {
     y = middle + (F64(at) - F64(lines.size - 1) / 2.0) * size * line_spacing
-    x = area.x + area.width / 2
+    x = area.x + if style.is_centered { area.width / 2 } else { 0 }
     if may_overflow(line, F64(area.width) / size) {
       // This makes the viewer draw the line as long as it was guessed to be, within the area.
       length = min(ems(line) * size, F64(area.width)).to_fixed(1)
@@ -89,5 +91,7 @@ pub fn paragraph(text: Str, area: Area, largest: F64) -> Html {
     }
   }
 
-  "<g font-size='{size.to_fixed(2)}' font-style='italic' text-anchor='middle'>{rows}</g>"
+  slope = if style.is_italic { "italic" } else { "normal" }
+  anchor = if style.is_centered { "middle" } else { "start" }
+  "<g font-size='{size.to_fixed(2)}' font-style='{slope}' text-anchor='{anchor}'>{rows}</g>"
 }

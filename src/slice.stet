@@ -124,6 +124,17 @@ pub fn laid_out(cake: Tin, piece: Piece) -> Html {
   draw_piece(cake, piece, Curl { hinge: width, base: 0, curvature: 0.0, clearance: 0 }, _ => true)
 }
 
+// Returns the heights in the tin that a piece lies between when it's laid out, flaps and all.
+pub fn extent(cake: Tin, piece: Piece) -> (Int, Int) {
+  var bottom = cake.height(0), top = 0
+  for x in 0..width {
+    bottom = min(bottom, height_under(cake, piece.lowest, x))
+    top = max(top, height_under(cake, piece.highest + 1, x))
+  }
+
+  (if piece.lowest < piece.highest { bottom - free_clearance } else { bottom }, top)
+}
+
 pub fn on_plate(cake: Tin, stripes: Int) -> Html {
   rest = cells.draw(cake, Puddles.new(), x => height_under(cake, stripes, x))
   "<use href='#plate'/>{rest}"

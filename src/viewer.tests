@@ -45,7 +45,26 @@ fn Shape.covers(self, point: Point) -> Bool {
   wedges.all(wedge => wedge > 0.0) or wedges.all(wedge => wedge < 0.0)
 }
 
-data Line { y: F64, words: Text }
+pub data Bounds { left: F64, top: F64, right: F64, bottom: F64 }
+
+fn Bounds.overlaps(self, other: Bounds) -> Bool {
+  @left < other.right and other.left < @right and @top < other.bottom and other.top < @bottom
+}
+
+data Line { y: F64, words: Text, bounds: Bounds }
+
+// `tags` has the text's own tag, and then the groups that it's in, from the inside out. Ordinary
+// words take about half an em for each letter, and capitals more.
+fn line_of(tags: Str, words: Str) -> Line {
+  y = attribute(tags, "y")?.to_float() else panic("type has a place")
+  x = attribute(tags, "x")?.to_float() else 0.0
+  size = attribute(tags, "font-size")?.to_float() else 16.0
+  ems = 0.45 * F64(words.char_count()) + 0.3 * F64(words.bytes.count(c => c is 'A'..='Z'))
+  length = attribute(tags, "textLength")?.to_float() else (ems * size)
+  left = if attribute(tags, "text-anchor") == "middle" { x - length / 2.0 } else { x }
+  bounds = Bounds { left, top: y - 0.8 * size, right: left + length, bottom: y + 0.25 * size }
+  Line { y, words, bounds }
+}
 
 // `tiles` lists the shapes near each part of the page.
 pub type View {
@@ -97,6 +116,26 @@ pub fn View.lines_between(self, top: Int, bottom: Int) -> List<Text> {
   inside.sorted_by(line => line.y).map(line => line.words)
 }
 
+// Returns the lines of type that overlap another, or reach outside the area.
+pub fn View.misplaced_lines(self, area: Bounds) -> List<Text> {
+  near = @lines.filter(line => line.y >= area.top)
+  near
+    .filter(line => {
+      Bounds { left, top, right, bottom } = line.bounds
+      is_inside =
+        area.left <= left and right <= area.right and area.top <= top and bottom <= area.bottom
+      not is_inside or near.count(other => other.bounds.overlaps(line.bounds)) > 1
+    })
+    .map(line => line.words)
+}
+
+// Returns how far down the page the batter in a band starts and ends.
+pub fn View.batter_between(self, top: Int, bottom: Int) -> (F64, F64) {
+  all = @shapes.flat_map(shape => shape.corners.map(corner => corner.y))
+  inside = all.filter(y => F64(top) <= y < F64(bottom)).sorted_by(y => y)
+  (inside[0], inside[inside.size - 1])
+}
+
 fn attribute(tag: Str, name: Str) -> Str? { (try tag.cut_text(" {name}='").1).cut('\'').0 }
 
 fn numbers(text: Str) -> List<F64> {
@@ -142,14 +181,22 @@ fn corners(outline: Str) -> List<Point> {
 // out the stream from the ladle, and the rest of the fixed artwork.
 pub fn look(picture: Html) -> View {
   svg = picture.xml()
-  var view = View {}, transforms = List<Text>()
+  var view = View {}, transforms = List<Text>(), groups = List<Text>()
   for part in svg.split('<') {
     (tag, some(after)) = part.cut('>') else continue
-    if tag.starts_with("g") { transforms.push(attribute(tag, "transform") else "") }
-    if tag == "/g" { _ = transforms.pop() }
+    if tag.starts_with("g") {
+      transforms.push(attribute(tag, "transform") else "")
+      groups.insert(0, tag)
+    }
+
+    if tag == "/g" {
+      _ = transforms.pop()
+      _ = groups.remove(0)
+    }
+
     if tag.starts_with("text") {
-      y = attribute(tag, "y")?.to_float() else panic("type has a place")
-      view.lines.push(Line { y, words: after.replace("&#39;", "'").replace("&amp;", "&") })
+      words = after.replace("&#39;", "'").replace("&amp;", "&")
+      view.lines.push(line_of("{tag} {groups.join(" ")}", words))
     }
 
     // In art/hand.svg, the fingertips are at (-12, -27) and (-10, 10), and are 16 wide.
