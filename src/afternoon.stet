@@ -1,7 +1,6 @@
 // An afternoon as someone remembers it, and the file that it's written in.
 import unicode
 import ./clock
-import ./tin { stripe_count }
 
 // She can stay at the window for anything up to the whole afternoon, from noon to six.
 pub type Minutes = Int where 1 <= it <= 360
@@ -23,7 +22,7 @@ pub table Problem | message: Str {
   repeated        | "an afternoon has only one begin and one arrive"
   before_begin    | "this is earlier than begin"
   after_arrive    | "this is later than arrive"
-  no_stripe_left  | "no stripe is left for this: eight follow the first pour, and a hurry takes two"
+  too_many        | "too many moments: an afternoon can have 24, besides begin and arrive"
 }
 
 pub data BadLine { number: Int, problem: Problem }
@@ -32,6 +31,7 @@ type Kind = begin | interrupt(Act) | arrive
 data Line { number: Int, at: Int, kind: Kind, words: Text }
 
 const usual_linger = 10
+const most_interruptions = 24
 
 table usual_words(kind: Kind) -> Str {
   :begin                 => "She pours the first pink, sure that it will be today."
@@ -40,15 +40,6 @@ table usual_words(kind: Kind) -> Str {
   :interrupt(:linger(_)) => "She lingers at the window."
   :interrupt(:bump)      => "She turns too quickly, and knocks the steamer."
   :arrive                => "A small hand comes over the edge of the table."
-}
-
-pub fn stripes_marked(act: Act) -> Int {
-  if act == :hurry { 2 } else { 1 }
-}
-
-// The first stripe is her own, and there must be enough others for the interruptions.
-pub spec fn fits(day: Afternoon) -> Bool {
-  1 + day.interruptions.sum(one => stripes_marked(one.act)) <= stripe_count
 }
 
 table is_unit_of_time(word: Str) -> Bool {
@@ -155,12 +146,12 @@ spec fn interruptions_in(lines: [Line]) -> [Interruption] {
 }
 
 pub fn parse(text: Str) -> Afternoon uses nothing {
-  // An afternoon that's accepted has every interruption that was read, and a stripe for each.
+  // An afternoon that's accepted has every interruption that was read.
   claim if succeeds {
     parse_lines(text) returns lines and result.interruptions == interruptions_in(lines)
   }
 
-  claim if succeeds { fits(result) }
+  claim if succeeds { result.interruptions.size <= 24 }
   claim if succeeds {
     every one in result.interruptions { result.beginning.at <= one.at <= result.arrival.at }
   }
@@ -170,14 +161,13 @@ pub fn parse(text: Str) -> Afternoon uses nothing {
   lines = parse_lines(text)
   beginning = only(lines, :begin, usual_start(lines))
   arrival = only(lines, :arrive, lines.last()?.at else beginning.at)
-  var interruptions = List<Interruption>(), stripes = 1
+  var interruptions = List<Interruption>()
   for line in lines {
     if line.at < beginning.at { fail BadLine { number: line.number, problem: :before_begin } }
     if line.at > arrival.at { fail BadLine { number: line.number, problem: :after_arrive } }
     :interrupt(act) = line.kind else continue
-    stripes += stripes_marked(act)
-    if stripes > stripe_count {
-      fail BadLine { number: line.number, problem: :no_stripe_left }
+    if interruptions.size == most_interruptions {
+      fail BadLine { number: line.number, problem: :too_many }
     }
 
     interruptions.push(Interruption { at: line.at, act, words: line.words })

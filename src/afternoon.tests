@@ -163,10 +163,10 @@ test "a bad line is refused by its number" {
   expect parse(text) fails BadLine { number, problem }
 }
 
-test "eight stripes can be marked, and no more" {
-  full = "2:00 hurry\n".repeat(3) + "3:00 wait\n".repeat(2)
-  expect parse(full).interruptions.size == 5
-  expect parse(full + "3:30 bump") fails BadLine { number: 6, problem: :no_stripe_left }
+test "24 moments are accepted besides begin and arrive, and no more" {
+  full = "2:00 begin\n4:00 arrive\n" + "3:00 {each("hurry", "wait")}\n".repeat(24)
+  expect parse(full).interruptions.size == 24
+  expect parse(full + "3:30 bump") fails BadLine { number: 27, problem: :too_many }
 }
 
 test "any text is read or refused" (before: Text, after: Text) {

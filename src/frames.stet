@@ -24,21 +24,25 @@ fn progress(scene: Scene) -> Text {
 
 fn steaming(day: Day, scene: Scene) -> Html {
   stripe = scene.steamer.tin.beds.size - 1
-  turn = day.pours[stripe].turn
+  latest = day.events[..scene.event_count].last_where(event => event.stripe == stripe)
   words = if scene.doing == :cooling {
     "She puts out the flame. Now there are two things to wait for."
-  } else if turn.manner == :cut_short {
-    "She means to give this one all the time that it needs."
+  } else if latest is some(event) {
+    event.words
   } else {
-    turn.words
+    "She means to give this one all the time that it needs."
   }
 
   // A bus or a knock holds her for two minutes, and then she's back at the stove.
-  is_fresh = scene.time < day.pours[stripe].time + 2 * clock.minute
-  manner = if is_fresh { turn.manner } else { :patient }
+  cause = if latest is some(event) and scene.time < event.time + 2 * clock.minute {
+    some(event.cause)
+  } else {
+    none
+  }
+
   heading = "{clock.show(scene.time)} · {story.stripe_name(stripe)}"
   """
-    {room.draw(scene.time, room.pose_while(scene.doing, manner), manner == :rushed)}
+    {room.draw(scene.time, room.pose_while(scene.doing, cause), cause == :mine(:hurry))}
     {diagram.ruler()}{diagram.sowing_times(day.pours[..stripe + 1])}{diagram.draw(scene)}
     {packet.caption(heading, words, progress(scene))}
     """
@@ -55,7 +59,7 @@ fn arrival(day: Day) -> Html {
 
 // The kitchen goes back to one of the piece's moments, a little faded, while the hand lifts it.
 fn peeling(day: Day, piece: Piece, event: Event, percent: Int) -> Html {
-  pose = room.pose_for(event.act)
+  pose = room.pose_for(event.cause)
   heading = "{clock.show(event.at)} · {story.stripe_name(event.stripe)}"
   """
     <g opacity='.6'>{room.draw(event.at, pose, pose == :running)}</g>

@@ -41,10 +41,13 @@ test "the steaming tells the moments from the first to the last" {
   told.dedup()
   expect told == [
     "NO. 1, PINK: First.",
+    "NO. 2, WHITE: She means to give this one all the time that it needs.",
     "NO. 2, WHITE: Window.",
+    "NO. 3, GREEN: She means to give this one all the time that it needs.",
     "NO. 3, GREEN: Elbow.",
     "NO. 4, PINK: She means to give this one all the time that it needs.",
     "NO. 5, WHITE: Bus.",
+    "NO. 6, GREEN: She means to give this one all the time that it needs.",
     "NO. 6, GREEN: Dog.",
     "NO. 7, PINK: She means to give this one all the time that it needs.",
     "NO. 8, WHITE: Taxi.",

@@ -1,9 +1,9 @@
 // Grandmother's afternoon. She only chooses when to pour, whether to wipe the lid and how the tin
 // stands. What that does to the cake is up to the steamer.
-import ./afternoon { Act, Afternoon, Memory }
+import ./afternoon { Afternoon, Memory }
 import ./clock { minute }
 import ./lid { wiping_seconds }
-import ./plan { Turn, cooling_seconds, hurried_seconds, keeps_hurries_whole }
+import ./plan { Cause, Cue, cooling_seconds }
 import ./steamer { Steamer, ladleful, pour_seconds }
 import ./tin {
   Tin, amount, is_all_set, is_bed_of, is_firm, keeps_set_cells, stays_set, stripe_count,
@@ -18,14 +18,27 @@ const seconds_between_drip_scenes = 40
 
 pub type Doing = pouring | tending | at_window | cooling
 
-// The kitchen at one second of the afternoon.
-pub data Scene { time: Int, doing: Doing, steamer: Steamer }
+// The kitchen at one second of the afternoon, when `event_count` events had happened.
+pub data Scene { time: Int, doing: Doing, steamer: Steamer, event_count: Int }
+
+// Why a ladle was poured. One that's `ahead` is the first of a hurry's two.
+pub type Manner = patient | quiet | ahead | rushed
 
 // `onto` is the tin as it was when the ladle tipped.
-pub data Pour { time: Int, turn: Turn, onto: ProofOnly<Tin> }
+pub data Pour { time: Int, manner: Manner, onto: ProofOnly<Tin> }
 
-// A moment, and the stripe that was the newest when it happened.
-pub data Event { at: Int, act: Act, words: Text, stripe: Int }
+// A cue as it happened. Its turn came at `start`, and it happened at `time`, which is later if it
+// had to wait for the cake or the ladle. It belongs to `stripe`, and joined that if it took no
+// ladles.
+pub data Event {
+  at: Int,
+  cause: Cause,
+  words: Text,
+  start: Int,
+  time: Int,
+  stripe: Int,
+  ladles: Int,
+}
 
 // What she was doing in each second since she began.
 pub spec data Diary { began: Int, seconds: List<Doing> }
@@ -47,8 +60,6 @@ pub type Day {
   claim every stripe in 0..stripe_count { amount(@cake, stripe) == ladleful }
   claim scenes_lead_to(@scenes, @cake, @arrival.at)
   claim pours_lead_to(@pours, @cake, @arrival.at)
-  claim keeps_hurries_whole(@pours.map(pour => pour.turn))
-  claim lingers_as_written(@pours, @diary) and @diary.end() <= @arrival.at
 
 // The scenes are in order of time, and a cell that has set in one is the same ever after.
 pub spec fn scenes_lead_to(scenes: [Scene], tin: Tin, time: Int) -> Bool {
@@ -60,51 +71,29 @@ pub spec fn scenes_lead_to(scenes: [Scene], tin: Tin, time: Int) -> Bool {
   }
 }
 
-// Each stripe was poured after the one before, and not before it was due. It parts from the cake
-// just where that had set by then, which is everywhere unless she cut the last stripe short.
+// Each stripe was poured after the one before. It parts from the cake just where that had set by
+// then, which is everywhere unless she was rushed.
 pub spec fn pours_lead_to(pours: [Pour], tin: Tin, time: Int) -> Bool {
   pours.size == tin.beds.size and every stripe, pour in pours {
-    pour.turn.due <= pour.time <= time
+    pour.time <= time
       and (stripe == 0 or pours[stripe - 1].time < pour.time)
       and pour.onto.beds.size == stripe
       and keeps_set_cells(pour.onto, tin)
       and is_bed_of(tin.beds[stripe], pour.onto)
-      and (is_firm(tin.beds[stripe])
-        or (stripe > 0 and pours[stripe - 1].turn.manner == :cut_short))
+      and (is_firm(tin.beds[stripe]) or pour.manner == :rushed)
   }
-}
-
-// She goes to the window when the ladle is empty. If she doesn't linger, she's back at once.
-spec fn leaves_at(pour: Pour) -> Int { pour.time + pour_seconds }
-
-spec fn back_at(pour: Pour) -> Int {
-  leaves_at(pour) + if pour.turn.manner is :linger(minutes) { 60 * minutes } else { 0 }
-}
-
-// She's at the window for every second of each lingering, and for no other. Each is over before she
-// pours again, and before the diary ends.
-pub spec fn lingers_as_written(pours: [Pour], diary: Diary) -> Bool {
-  (every stripe, pour in pours {
-    diary.began <= pour.time
-      and back_at(pour) <= diary.end()
-      and (stripe == 0 or back_at(pours[stripe - 1]) <= pour.time)
-  })
-    and every at, doing in diary.seconds {
-      (doing == :at_window)
-        == any pour in pours { leaves_at(pour) <= diary.began + at < back_at(pour) }
-    }
-}
-
-// The diary has only grown, and all that it has gained is this.
-spec fn only_did(before: Diary, after: Diary, doing: Doing) -> Bool {
-  after.began == before.began
-    and before.seconds.size <= after.seconds.size
-    and every at, done in after.seconds { done == (before.seconds.get(at) else doing) }
 }
 
 type Kitchen {
   time: Int,
   steamer: Steamer,
+  // When her own stripes are due.
+  quiet_times: List<Int>,
+  // She's at the window until then.
+  back_at: Int,
+  // This is none until she puts out the flame.
+  cool_at: Int? = none,
+  // What she did in the last second.
   doing: Doing = :tending,
   pours: List<Pour> = [],
   events: List<Event> = [],
@@ -114,30 +103,13 @@ type Kitchen {
   claim @diary.end() == @time
   claim scenes_lead_to(@scenes, @steamer.tin, @time)
   claim pours_lead_to(@pours, @steamer.tin, @time)
-  claim every method except [take_turn] { only_waited(old self, self) }
 
-spec fn only_waited(before: Kitchen, after: Kitchen) -> Bool {
-  before.time <= after.time
-    and identical(after.pours, before.pours)
-    and (before.steamer.is_pouring()
-      or (not after.steamer.is_pouring() and stays_set(before.steamer.tin, after.steamer.tin)))
-}
-
-// She has finished with the last ladle, and let it set unless she was hurried.
-spec fn is_ready_to_pour(kitchen: Kitchen) -> Bool {
-  not kitchen.steamer.is_pouring()
-    and if kitchen.pours.last() is some(pour) {
-      pour.time < kitchen.time
-        and (pour.turn.manner == :cut_short or is_all_set(kitchen.steamer.tin))
-    } else {
-      is_all_set(kitchen.steamer.tin)
-    }
-}
-
-fn Kitchen.new(time: Int, seed: Int) -> Kitchen {
+fn Kitchen.new(time: Int, take quiet_times: List<Int>, seed: Int) -> Kitchen {
   Kitchen {
     time,
     steamer: Steamer.new(seed),
+    quiet_times,
+    back_at: time,
     diary: proof_only(Diary { began: time, seconds: [] }),
   }
 }
@@ -148,11 +120,26 @@ fn Kitchen.seconds_since_scene(self) -> Int? { @time - try @scenes.last()?.time 
 
 fn Kitchen.keep_scene(edit self) {
   if @seconds_since_scene() != 0 {
-    @scenes.push(Scene { time: @time, doing: @doing, steamer: @steamer })
+    @scenes.push(Scene { time: @time, doing: @doing, steamer: @steamer, event_count: @events.size })
   }
 }
 
-fn Kitchen.is_worth_a_scene(self) -> Bool {
+fn Kitchen.ladles_left(self) -> Int { stripe_count - @pours.size }
+
+fn Kitchen.is_free(self) -> Bool {
+  not @steamer.is_pouring() and @back_at <= @time and @steamer.tin.has_set()
+}
+
+fn Kitchen.is_cool(self) -> Bool { @cool_at is some(time) and time <= @time }
+
+fn Kitchen.doing_now(self) -> Doing {
+  if @time < @back_at { return :at_window }
+  if @steamer.is_pouring() { :pouring } else if @cool_at is none { :tending } else { :cooling }
+}
+
+fn Kitchen.is_worth_a_scene(self, was_free: Bool) -> Bool {
+  if @time == @back_at or (@is_free() and not was_free) { return true }
+  if @cool_at is some(time) { return @time == time or @time == time - cooling_seconds / 2 }
   if @steamer.tin.has_set() { return false }
   if not @steamer.drops.is_empty() and @seconds_since_scene() is some(seconds) {
     return seconds >= seconds_between_drip_scenes
@@ -161,9 +148,8 @@ fn Kitchen.is_worth_a_scene(self) -> Bool {
   scene_seconds.has(@seconds_since_pour())
 }
 
-fn Kitchen.spend_second(edit self, doing: Doing) {
-  claim @time == old @time + 1 and only_did(old @diary, @diary, doing)
-  claim @steamer.seconds_to_pour == max((old @steamer).seconds_to_pour - 1, 0)
+fn Kitchen.spend_second(edit self) {
+  (doing, was_free) = (@doing_now(), @is_free())
 
   // She wipes the lid as soon as she's back from the window, and then often enough to keep it dry.
   if doing == :tending and (@doing == :at_window or @time % wiping_seconds == 0) {
@@ -174,97 +160,121 @@ fn Kitchen.spend_second(edit self, doing: Doing) {
   @steamer.tick()
   @time += 1
   @diary = proof_only(Diary { began: @diary.began, seconds: @diary.seconds + [@doing] })
-  if @is_worth_a_scene() { @keep_scene() }
+  if @is_worth_a_scene(was_free) { @keep_scene() }
 }
 
-fn Kitchen.spend_until(edit self, time: Int, doing: Doing) {
-  claim @time == max(old @time, time) and only_did(old @diary, @diary, doing)
-
-  while @time < time { @spend_second(doing) }
-}
-
-// A hurry belongs to its upper stripe.
-fn act_of(manner: plan.Manner) -> Act? {
-  match manner {
-    :patient => :wait
-    :cut_short => none
-    :rushed => :hurry
-    :linger(minutes) => :linger(minutes)
-    :bump => :bump
-  }
-}
-
-fn Kitchen.take_turn(edit self, turn: Turn) {
-  proved require is_ready_to_pour(self) and lingers_as_written(@pours, @diary)
-  claim is_ready_to_pour(self) and lingers_as_written(@pours, @diary)
-  claim @pours.map(pour => pour.turn) == (old @pours).map(pour => pour.turn) + [turn]
-
-  @spend_until(turn.due, :tending)
-  start = @time
-  @pours.push(Pour { time: start, turn, onto: proof_only(@steamer.tin) })
+fn Kitchen.tip_ladle(edit self, manner: Manner) {
+  @pours.push(Pour { time: @time, manner, onto: proof_only(@steamer.tin) })
   @steamer.tip_ladle()
-  if act_of(turn.manner) is some(act) {
-    @events.push(Event { at: start, act, words: turn.words, stripe: @pours.size - 1 })
-  }
-
-  spec tipped = @diary
-  while @steamer.is_pouring() {
-    invariant @time + @steamer.seconds_to_pour == start + pour_seconds
-    invariant only_did(tipped, @diary, :pouring)
-
-    @spend_second(:pouring)
-  }
-
-  match turn.manner {
-    :patient | :rushed => {}
-    :bump => @steamer.knock_askew(if @pours.size % 2 == 0 { knock } else { -knock })
-    :linger(minutes) => {
-      @spend_until(@time + minutes * minute, :at_window)
-      @keep_scene()
-    }
-    :cut_short => {
-      @spend_until(start + hurried_seconds, :tending)
-      return
-    }
-  }
-
-  while not @steamer.tin.has_set() {
-    invariant lingers_as_written(@pours, @diary)
-
-    @spend_second(:tending)
-  }
-
-  @keep_scene()
 }
 
-fn Kitchen.cool(edit self) {
-  claim only_did(old @diary, @diary, :cooling)
+fn Kitchen.empty_ladle(edit self) {
+  while @steamer.is_pouring() { @spend_second() }
+}
 
-  @steamer.turn_off()
-  for _ in 0..2 {
-    @spend_until(@time + cooling_seconds / 2, :cooling)
-    @keep_scene()
+fn Kitchen.record(edit self, cue: Cue, start: Int, ladles: Int) {
+  Cue { at, cause, words } = cue
+  @events.push(Event { at, cause, words, start, time: @time, stripe: @pours.size - 1, ladles })
+}
+
+// Ladles that the plan didn't expect to be spare are poured once my moments are over.
+fn Kitchen.is_quiet_stripe_due(self, coming: [Cue]) -> Bool {
+  poured = @pours.count(pour => pour.manner == :quiet)
+  if @quiet_times.get(poured) is some(due) { due <= @time } else { coming.is_empty() }
+}
+
+// Spends a second in which none of my moments happens.
+fn Kitchen.carry_on(edit self, coming: [Cue]) {
+  if @is_free() and @cool_at is none {
+    if @ladles_left() == 0 {
+      @steamer.turn_off()
+      @cool_at = @time + cooling_seconds
+    } else if plan.is_hurry_near(coming, @ladles_left(), @time) {
+      @tip_ladle(:ahead)
+    } else if @is_quiet_stripe_due(coming) {
+      @tip_ladle(:quiet)
+      @record(plan.quiet_cue(@time, @pours.size - 1), @time, 1)
+    }
   }
+
+  @spend_second()
+}
+
+// Starts a stripe if she's free before the deadline, and returns how many ladles that took. Only
+// the steamer can tell when it will set, so this tries waiting, and takes the wait back if it was
+// no use.
+fn Kitchen.pour_when_free(edit self, deadline: Int) -> Int {
+  if not @is_free() {
+    var later = copy self
+    while not later.is_free() and later.time + 1 < deadline { later.spend_second() }
+    if later.is_free() { self = later }
+  }
+
+  if not @is_free() or @time >= deadline { return 0 }
+  @tip_ladle(:patient)
+  1
+}
+
+// Whether she could tip a ladle before the deadline, on wet batter if need be.
+fn Kitchen.can_rush(self, deadline: Int) -> Bool {
+  @ladles_left() > 0 and @time + @steamer.seconds_to_pour < deadline
+}
+
+// Returns how many ladles the hurry took, counting one that she poured ahead of it.
+fn Kitchen.hurry(edit self, deadline: Int) -> Int {
+  if @is_free() and @ladles_left() >= 2 and @time + pour_seconds < deadline { @tip_ladle(:ahead) }
+  if not @can_rush(deadline) { return 0 }
+
+  ladles = if @pours.last()?.manner == :ahead { 2 } else { 1 }
+  @empty_ladle()
+  @tip_ladle(:rushed)
+  ladles
+}
+
+fn Kitchen.leave_window(edit self) {
+  if @time < @back_at {
+    @keep_scene()
+    @back_at = @time
+  }
+}
+
+// Lets the first of these moments happen.
+fn Kitchen.attend(edit self, coming: [Cue]) {
+  cue = coming[0]
+  while @time < cue.at { @carry_on(coming) }
+
+  (start, deadline) = (@time, cue.at + minute)
+  if cue.cause != :mine(:wait) { @leave_window() }
+  var ladles = 0
+  if cue.cause == :mine(:hurry) {
+    ladles = @hurry(deadline)
+  } else if @pours.is_empty() or plan.has_ladle(coming, @ladles_left()) {
+    ladles = @pour_when_free(deadline)
+  }
+
+  if cue.cause is :mine(:bump) {
+    @empty_ladle()
+    @steamer.knock_askew(if @pours.size % 2 == 0 { knock } else { -knock })
+  } else if cue.cause is :mine(:linger(minutes)) {
+    @empty_ladle()
+    @back_at = @time + minutes * minute
+  }
+
+  @record(cue, start, ladles)
+}
+
+// Runs the afternoon as far as my last moment.
+fn rehearse(day: Afternoon, take quiet_times: List<Int>, seed: Int) -> Kitchen {
+  var kitchen = Kitchen.new(day.beginning.at, quiet_times, seed)
+  cues = plan.cues(day)
+  for at in 0..cues.size { kitchen.attend(cues[at..]) }
+  kitchen
 }
 
 pub fn cook(day: Afternoon, seed: Int) -> Day uses nothing {
-  proved require afternoon.fits(day)
-
-  // Every moment has its stripe, in order, and the child has the words that were given.
-  claim plan.follows(result.pours.map(pour => pour.turn), plan.cues(day))
-  claim result.arrival.words == day.arrival.words and result.arrival.at >= day.arrival.at
-
-  var kitchen = Kitchen.new(day.beginning.at, seed)
-  turns = plan.turns(day)
-  for turn in turns {
-    invariant is_ready_to_pour(kitchen) and lingers_as_written(kitchen.pours, kitchen.diary)
-
-    kitchen.take_turn(turn)
-  }
-
-  prove kitchen.pours.map(pour => pour.turn) == turns
-  prove is_all_set(kitchen.steamer.tin)
-  kitchen.cool()
+  wanted = plan.cues(day).map(cue => plan.ladles_wanted(cue.cause))
+  var kitchen = rehearse(day, plan.quiet_times(plan.lulls_after(day, wanted)), seed)
+  while not (kitchen.is_cool() and kitchen.is_free()) { kitchen.carry_on([]) }
   Day {
     pours: kitchen.pours,
     events: kitchen.events,

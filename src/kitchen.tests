@@ -20,7 +20,7 @@ test "an undisturbed afternoon gives nine level stripes, which all peel" {
 
 test "moments with room between them happen on time" {
   day = cooked("2:00 begin\n2:15 hurry a\n2:40 linger 15m b\n3:00 bump c\n5:00 arrive")
-  remembered_pours = day.pours.filter(pour => pour.turn.words.size == 1)
+  remembered_pours = day.pours[1..].filter(pour => pour.manner != :quiet)
   expect remembered_pours.map(pour => clock.show(pour.time))
     == ["2:11 pm", "2:15 pm", "2:40 pm", "3:00 pm"]
   expect clock.show(day.arrival.at) == "5:00 pm"
@@ -28,7 +28,7 @@ test "moments with room between them happen on time" {
 
 test "when no lull has room, her own stripes go last and the child waits" {
   day = cooked("2:00 begin\n2:19 wait a\n2:38 wait b\n2:57 wait c\n3:16 wait d\n3:45 arrive")
-  expect day.pours[1..5].map(pour => "{clock.show(pour.time)} {pour.turn.words}")
+  expect day.events[1..5].map(event => "{clock.show(day.pours[event.stripe].time)} {event.words}")
     == ["2:19 pm a", "2:38 pm b", "2:57 pm c", "3:16 pm d"]
   expect clock.show(day.arrival.at) == "4:18 pm"
 }
@@ -66,11 +66,15 @@ test "the rules hold through any afternoon" (steps: Steps, seed: u8) {
   }
 
   // Only a hurry sticks two stripes together.
-  expect peel.pieces(day.cake).size == 9 - steps.count(step => step.trouble == :hurry)
+  for piece in peel.pieces(day.cake) {
+    for stripe in piece.lowest + 1..=piece.highest {
+      expect day.events.first_where(event => event.stripe == stripe)?.cause == :mine(:hurry)
+    }
+  }
 }
 
 test "a hurry covers a stripe at three and a half minutes, and an early child waits for the cake" {
-  day = cooked("2:00 begin\n2:00 hurry\n2:01 arrive")
+  day = cooked("2:00 begin\n2:10 hurry\n2:11 arrive")
   expect day.pours[2].time - day.pours[1].time == 210
 
   done = day.scenes.last_where(scene => scene.doing == :tending) else panic("she tends the cake")
@@ -80,7 +84,7 @@ test "a hurry covers a stripe at three and a half minutes, and an early child wa
 
 test "she's at the window from when the ladle is empty, for just as long as I wrote" {
   set_time_limit(120s)
-  day = cooked("2:00 begin\n2:00 linger 1m\n2:00 linger\n2:00 linger 21m\n2:00 wait")
+  day = cooked("2:00 begin\n2:10 linger 1m\n2:20 linger\n2:35 linger 21m\n2:56 wait")
   for at, minutes in [1, 10, 21] {
     (poured, next) = (day.pours[at + 1].time, day.pours[at + 2].time)
     last_seen = day.scenes.last_where(scene => scene.doing == :at_window and scene.time <= next)
@@ -92,14 +96,46 @@ test "she's at the window from when the ladle is empty, for just as long as I wr
 }
 
 test "each stripe's bed is where the cake had set as the ladle tipped" {
-  var kitchen = Kitchen.new(0, 1)
-  for stripe, turn in plan.turns(afternoon.parse(remembered.eventful)) {
+  var kitchen = Kitchen.new(0, [], 1)
+  for stripe, seconds in [600, 210, 24, 900, 330, 60, 900, 390, 24] {
     before = copy kitchen.steamer.tin
-    kitchen.take_turn(Turn { ..turn, due: 0 })
+    kitchen.tip_ladle(:rushed)
+    for _ in 0..seconds { kitchen.spend_second() }
     for x, column in before.columns {
       has_set = column.cells.size == set_stripes(before, x).size
       expect kitchen.steamer.tin.beds[stripe].heights[x]
         == if has_set { column.cells.size } else { none }
     }
   }
+}
+
+// Minutes and seconds after two o'clock.
+fn after_two(time: Int) -> Text { "{time / 60 - 14 * 60}:{(time % 60).zero_pad(2)}" }
+
+// When each of these lines happens after "2:00 begin", and to which stripe. The first sets at
+// 2:05:17.
+fn happenings(lines: Str) -> Text {
+  kitchen = rehearse(afternoon.parse("2:00 begin\n" + lines.replace(", ", "\n")), [], 1)
+  kitchen.events[1..].map(event => "{after_two(event.time)} No. {event.stripe + 1}").join(", ")
+}
+
+test happenings {
+  "2:04 wait"                          => "4:00 No. 1"
+  "2:05 wait"                          => "5:17 No. 2"
+  "2:05 bump, 2:05 wait"               => "5:41 No. 2, 5:41 No. 2"
+  "2:00 wait, 2:00 linger"             => "0:00 No. 1, 0:24 No. 1"
+  "2:00 linger, 2:09 wait, 2:10 wait"  => "0:24 No. 1, 9:00 No. 1, 10:24 No. 2"
+  "2:00 linger, 2:09 wait, 2:09 bump"  => "0:24 No. 1, 9:00 No. 1, 9:24 No. 2"
+  "2:05 hurry"                         => "5:00 No. 2"
+  "2:06 hurry"                         => "6:00 No. 3"
+  "2:00 linger, 2:09 hurry"            => "0:24 No. 1, 9:24 No. 3"
+  "2:00 hurry, 2:00 hurry, 2:00 hurry" => "0:24 No. 2, 0:48 No. 3, 0:48 No. 3"
+  "2:00 hurry, 2:00 hurry, 2:01 hurry" => "0:24 No. 2, 0:48 No. 3, 1:12 No. 4"
+}
+
+test "a wait that can't have a ladle joins the one that's poured ahead of a hurry" {
+  text = "2:00 begin\n2:08 wait\n2:10 hurry\n" + "2:11 bump\n".repeat(6)
+  kitchen = rehearse(afternoon.parse(text), [], 1)
+  expect kitchen.pours.map(pour => after_two(pour.time)) == ["0:00", "6:30", "10:00"]
+  expect kitchen.events[..3].map(event => event.stripe) == [0, 1, 2]
 }

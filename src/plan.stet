@@ -1,13 +1,12 @@
-// Shares the nine ladles out over an afternoon, so that each interruption has a stripe to mark.
-import ./afternoon { Afternoon, Interruption, Minutes }
+// Shares the nine ladles out between my moments and her own small events.
+import ./afternoon { Act, Afternoon }
 import ./clock { minute }
 import ./tin { stripe_count }
 
-// How she treats one ladle. A hurry is a stripe that's `cut_short`, and then one that's `rushed`.
-pub type Manner = patient | cut_short | rushed | linger(Minutes) | bump
+pub type Cause = mine(Act) | hers
 
-// She pours at `due`, or as soon after that as she's done with the stripe before.
-pub data Turn { due: Int, manner: Manner, words: Text }
+// Something that's to happen in the minute that starts at `at`.
+pub data Cue { at: Int, cause: Cause, words: Text }
 
 // How long a stripe has been steaming when she's hurried into covering it.
 pub const hurried_seconds = 210
@@ -28,92 +27,65 @@ const quiet_words: List<Text> = [
   "She scrapes the bowl, and saves the spoon for someone.",
 ]
 
-// What a stripe is to be remembered by.
-pub spec data Cue { at: Int, manner: Manner, words: Text }
-
-// A stripe that's cut short is poured ahead of the moment that marks it.
-pub spec fn cue_of(turn: Turn) -> Cue {
-  at = turn.due + if turn.manner == :cut_short { hurried_seconds } else { 0 }
-  Cue { at, manner: turn.manner, words: turn.words }
+pub fn quiet_cue(at: Int, stripe: Int) -> Cue {
+  Cue { at, cause: :hers, words: quiet_words[stripe - 1] }
 }
 
-pub spec fn cues_for(moment: Interruption) -> [Cue] {
-  (at, words) = (moment.at, moment.words)
-  match moment.act {
-    :wait => [Cue { at, manner: :patient, words }]
-    :hurry => [Cue { at, manner: :cut_short, words }, Cue { at, manner: :rushed, words }]
-    :linger(minutes) => [Cue { at, manner: :linger(minutes), words }]
-    :bump => [Cue { at, manner: :bump, words }]
-  }
+// Returns my moments in order, starting with the first pour.
+pub fn cues(day: Afternoon) -> List<Cue> {
+  [Cue { at: day.beginning.at, cause: :mine(:wait), words: day.beginning.words }]
+    + day.interruptions.map(one => Cue { at: one.at, cause: :mine(one.act), words: one.words })
 }
 
-pub spec fn cues(day: Afternoon) -> [Cue] {
-  [Cue { at: day.beginning.at, manner: :patient, words: day.beginning.words }]
-    + day.interruptions.flat_map(moment => cues_for(moment))
+// How many ladles a moment takes if there's room for it.
+pub fn ladles_wanted(cause: Cause) -> Int {
+  if cause == :mine(:hurry) { 2 } else { 1 }
 }
 
-// Whether these turns are one for each cue, in order, with only patient ones added after the first.
-pub spec fn follows(turns: [Turn], wanted: [Cue]) -> Bool {
-  turn = turns.last() else return wanted.is_empty()
-  cue = wanted.last() else return false
-  earlier = turns[..turns.size - 1]
-  (cue_of(turn) == cue and follows(earlier, wanted[..wanted.size - 1]))
-    or (turn.manner == :patient and follows(earlier, wanted))
+// Whether there's a ladle for the first of these moments. A wait leaves no mark, so it gives way to
+// the later moments that would.
+pub fn has_ladle(coming: [Cue], ladles_left: Int) -> Bool {
+  if coming[0].cause != :mine(:wait) { return ladles_left > 0 }
+  marking = coming.filter(cue => cue.cause != :mine(:wait))
+  ladles_left > marking.sum(cue => ladles_wanted(cue.cause))
 }
 
-// Nothing comes between the two stripes of a hurry.
-pub spec fn keeps_hurries_whole(turns: [Turn]) -> Bool {
-  every at, turn in turns {
-    if turn.manner == :cut_short {
-      turns.get(at + 1) is some(next)
-        and next.manner == :rushed
-        and next.words == turn.words
-        and next.due == turn.due + hurried_seconds
-    }
-  }
-}
-
-fn turns_for(interruption: Interruption) -> List<Turn> {
-  claim result.map(turn => cue_of(turn)) == cues_for(interruption)
-
-  Interruption { at: due, act, words } = interruption
-  match act {
-    :wait => [Turn { due, manner: :patient, words }]
-    :linger(minutes) => [Turn { due, manner: :linger(minutes), words }]
-    :bump => [Turn { due, manner: :bump, words }]
-    :hurry => [
-      Turn { due: due - hurried_seconds, manner: :cut_short, words },
-      Turn { due, manner: :rushed, words },
-    ]
-  }
-}
-
-fn expected_seconds(manner: Manner) -> Int {
-  match manner {
-    :patient | :bump => setting_seconds
-    :cut_short => hurried_seconds
-    :rushed => setting_seconds * 3 / 2
-    :linger(minutes) => max((minutes + 1) * minute, setting_seconds)
-  }
-}
-
-// The idle time after a turn, and how many quiet stripes she pours in it.
-data Lull { start: Int, seconds: Int, stripes: Int = 0 }
-
-fn lulls_after(turns: [Turn], finish: Int) -> List<Lull> {
-  claim result.size == turns.size and every lull in result { lull.stripes == 0 }
-  claim if keeps_hurries_whole(turns) {
-    every at, turn in turns { turn.manner != :cut_short or result[at].seconds == 0 }
+// Whether it's time for the first of a hurry's two ladles, if she's free. It isn't if another
+// moment will start a stripe before then, since the hurry will find that one wet.
+pub fn is_hurry_near(coming: [Cue], ladles_left: Int, time: Int) -> Bool {
+  for at, cue in coming {
+    if cue.at > time + hurried_seconds { break }
+    if cue.cause == :mine(:hurry) { return ladles_left >= 2 }
+    if has_ladle(coming[at..], ladles_left) { break }
   }
 
-  var lulls = List<Lull>(), free_at = turns[0].due
-  for at, turn in turns {
-    free_at = max(free_at, turn.due) + expected_seconds(turn.manner)
-    next_due = turns.get(at + 1)?.due else finish
-    lulls.push(Lull { start: free_at, seconds: max(next_due - free_at, 0) })
+  false
+}
+
+// The idle time after a moment, and how many quiet stripes she pours in it.
+pub data Lull { start: Int, seconds: Int, stripes: Int = 0 }
+
+// Guesses how long the first of these moments keeps her at the window.
+fn seconds_away(coming: [Cue]) -> Int {
+  :mine(:linger(minutes)) = coming[0].cause else return 0
+  if coming[1..].first_where(cue => cue.cause != :mine(:wait)) is some(call)
+      and call.at < coming[0].at + minutes * minute {
+    return call.at - coming[0].at
   }
 
-  lulls
+  (minutes + 1) * minute
+}
+
+// Guesses when she'll be free after the first of these moments, if it takes this many ladles.
+fn free_after(coming: [Cue], ladles: Int, free_before: Int) -> Int {
+  at = coming[0].at
+  if ladles == 0 { return max(free_before, at + seconds_away(coming)) }
+  if coming[0].cause != :mine(:hurry) {
+    return max(free_before, at) + max(seconds_away(coming), setting_seconds)
+  }
+
+  covered_at = if ladles == 2 { max(free_before + hurried_seconds, at) } else { at }
+  covered_at + setting_seconds * 3 / 2
 }
 
 // A quiet stripe goes in the roomiest lull. If it would hold up an interruption, it goes last.
@@ -124,50 +96,28 @@ fn add_quiet_stripe(edit lulls: List<Lull>) {
   lulls[if fits { roomiest } else { lulls.size - 1 }].stripes += 1
 }
 
-// Returns a turn for each of the nine stripes.
-pub fn turns(day: Afternoon) -> List<Turn> {
-  // Every moment has its own turn, with its time and its words, and she adds no trouble of her own.
-  claim follows(result, cues(day))
-  claim if afternoon.fits(day) { result.size == stripe_count }
-  claim keeps_hurries_whole(result)
-
-  first = Turn { due: day.beginning.at, manner: :patient, words: day.beginning.words }
-  var marked: List<Turn> = [first]
-  for at, interruption in day.interruptions {
-    invariant marked.map(turn => cue_of(turn))
-      == cues(day)[..1] + day.interruptions[..at].flat_map(moment => cues_for(moment))
-    invariant marked.size
-      == 1 + day.interruptions[..at].sum(one => afternoon.stripes_marked(one.act))
-    invariant marked.size > 0 and keeps_hurries_whole(marked)
-
-    marked.append(turns_for(interruption))
-  }
-
-  var lulls = lulls_after(marked, day.arrival.at - cooling_seconds)
-  for count in marked.size..stripe_count {
-    invariant lulls.size == marked.size and every lull in lulls { lull.stripes >= 0 }
-    invariant lulls.sum(lull => lull.stripes) == count - marked.size
-
-    invariant every at, turn in marked {
-      turn.manner != :cut_short or (lulls[at].seconds == 0 and lulls[at].stripes == 0)
+// Returns the lull after each of my moments, and shares out among them the ladles that mine leave.
+pub fn lulls_after(day: Afternoon, ladles: [Int]) -> List<Lull> {
+  mine = cues(day)
+  var lulls = List<Lull>(), free_at = day.beginning.at
+  for at, taken in ladles {
+    free_at = free_after(mine[at..], taken, free_at)
+    next_due = match ladles.get(at + 1) {
+      none => day.arrival.at - cooling_seconds
+      some(2) => mine[at + 1].at - hurried_seconds
+      some(_) => mine[at + 1].at
     }
 
-    add_quiet_stripe(edit lulls)
+    lulls.push(Lull { start: free_at, seconds: max(next_due - free_at, 0) })
   }
 
-  var all = List<Turn>()
-  for at, lull in lulls {
-    invariant follows(all, cues(day)[..at])
-    invariant all.size == at + lulls[..at].sum(one => one.stripes)
-    invariant at == 0 or all[all.size - 1] == marked[at - 1] or all[all.size - 1].manner == :patient
-    invariant keeps_hurries_whole(all + marked[at..])
+  for _ in ladles.sum()..stripe_count { add_quiet_stripe(edit lulls) }
+  lulls
+}
 
-    all.push(marked[at])
-    for step in 0..lull.stripes {
-      due = lull.start + lull.seconds * step / lull.stripes
-      all.push(Turn { due, manner: :patient, words: quiet_words[all.size - 1] })
-    }
-  }
-
-  all
+// Returns the times at which her own stripes are due.
+pub fn quiet_times(lulls: [Lull]) -> List<Int> {
+  lulls.flat_map(lull => {
+    List.filled_by(lull.stripes, step => lull.start + lull.seconds * step / lull.stripes)
+  })
 }

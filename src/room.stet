@@ -1,29 +1,28 @@
 // The little picture of the kitchen above the diagram: the clock, the window and who is where.
 import markup
-import ./afternoon { Act }
 import ./clock { hour }
 import ./kitchen { Doing }
-import ./plan { Manner }
+import ./plan { Cause }
 
 pub type Pose = at_stove | ladling | startled | running | at_window | with_child
 
-pub fn pose_while(doing: Doing, manner: Manner) -> Pose {
-  match (doing, manner) {
+pub fn pose_while(doing: Doing, cause: Cause?) -> Pose {
+  match (doing, cause) {
     (:pouring, _) => :ladling
     (:at_window, _) | (:cooling, _) => :at_window
-    (:tending, :bump) => :startled
-    (:tending, :rushed) => :running
+    (:tending, some(:mine(:bump))) => :startled
+    (:tending, some(:mine(:hurry))) => :running
     (:tending, _) => :at_stove
   }
 }
 
 // The pose that a moment is remembered by.
-pub fn pose_for(act: Act) -> Pose {
-  match act {
-    :wait => :ladling
-    :hurry => :running
-    :linger(_) => :at_window
-    :bump => :startled
+pub fn pose_for(cause: Cause) -> Pose {
+  match cause {
+    :mine(:wait) | :hers => :ladling
+    :mine(:hurry) => :running
+    :mine(:linger(_)) => :at_window
+    :mine(:bump) => :startled
   }
 }
 

@@ -126,7 +126,7 @@ fn is_held(cake: Tin, piece: Piece, percent: Int) -> Bool {
 }
 
 test "the hand holds a stripe that runs out before the right wall" {
-  cake = kitchen.cook(afternoon.parse("1:00 begin\n1:00 wait\n1:00 bump\n1:00 bump"), 1).cake
+  cake = kitchen.cook(afternoon.parse("1:00 begin\n1:10 wait\n1:20 bump\n1:30 bump"), 1).cake
   expect not cake.columns[width - 1].cells.any(cell => cell.stripe == 3)
   for percent in [25, 60, 100] {
     expect is_held(cake, Piece { lowest: 2, highest: 2 }, percent)

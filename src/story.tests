@@ -1,4 +1,5 @@
 import ./afternoon
+import ./peel
 import ./remembered { Steps }
 import ./tin { Tin }
 
@@ -39,13 +40,13 @@ fn measured_marbling(cake: Tin, stripe: Int, other: Int) -> Text {
 fn expect_true_of_the_cells(day: Day) {
   for one in captions(day) {
     stripe = one.stripe
-    match day.pours[stripe].turn.manner {
-      :cut_short => expect one.mark == measured_marbling(day.cake, stripe, stripe + 1)
-      :rushed => {
+    match one.events.last()?.cause {
+      none => expect one.mark == measured_marbling(day.cake, stripe, stripe + 1)
+      some(:mine(:hurry)) => {
         expect one.mark == measured_marbling(day.cake, stripe, stripe - 1) + " The two won't part."
       }
-      :bump => expect one.mark == measured_slant(day.cake, stripe)
-      :patient | :linger(_) => expect one.mark == describe(marks.find(day.cake, stripe))
+      some(:mine(:bump)) => expect one.mark == measured_slant(day.cake, stripe)
+      else => expect one.mark == describe(marks.find(day.cake, stripe))
     }
   }
 }
@@ -75,7 +76,7 @@ test "an eventful day is told with each flaw's side and size" {
 }
 
 test "after two knocks in a row, the second wedge runs out before it reaches the wall" {
-  day = kitchen.cook(afternoon.parse("1:00 begin\n1:00 bump\n1:00 bump"), 0)
+  day = kitchen.cook(afternoon.parse("1:00 begin\n1:10 bump\n1:20 bump"), 0)
   expect not day.cake.columns[0].cells.any(cell => cell.stripe == 2)
   expect caption(day, 2).mark == "Set on a slant, 5 mm higher on the right."
   expect_true_of_the_cells(day)
@@ -86,17 +87,19 @@ test "the day runs backward, and each mark is on the stripe of its moment" (
   seed: u8,
 ) {
   set_time_limit(120s)
-  day = kitchen.cook(afternoon.parse(remembered.text(steps)), seed)
+  day = kitchen.cook(afternoon.parse(remembered.text(steps, remembered.room)), seed)
   expect_true_of_the_cells(day)
   all = captions(day)
   expect all.map(one => Int(one.stripe)) == [8, 7, 6, 5, 4, 3, 2, 1, 0]
   expect all.flat_map(one => one.events).map(event => -event.at).is_sorted()
   expect all[8].events.map(event => timed(event.at, event.words)) == [" 1:00 pm  first"]
   expect all[8].mark == describe(:level)
+  expect peel.pieces(day.cake).size == 9 - steps.count(step => step.trouble == :hurry)
 
   for at, step in steps {
     expect tell(day).count(line => line.ends_with("moment {at}")) == 1
-    own = all.filter(one => day.pours[one.stripe].turn.words == "moment {at}")
+    event = day.events.first_where(one => one.words == "moment {at}") else panic("it happened")
+    own = all.filter(one => event.stripe - event.ladles < one.stripe <= event.stripe)
     expect own.size == step.trouble.stripes
     for one in own {
       mark = marks.find(day.cake, one.stripe)
@@ -109,7 +112,7 @@ test "the day runs backward, and each mark is on the stripe of its moment" (
     }
   }
 
-  for one in all.filter(one => not day.pours[one.stripe].turn.words.starts_with("moment")) {
+  for one in all.filter(one => day.pours[one.stripe].manner == :quiet) {
     expect marks.find(day.cake, one.stripe) is :level | :levels_the_last
   }
 }
