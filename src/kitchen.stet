@@ -271,9 +271,44 @@ fn rehearse(day: Afternoon, take quiet_times: List<Int>, seed: Int) -> Kitchen {
   kitchen
 }
 
-pub fn cook(day: Afternoon, seed: Int) -> Day uses nothing {
+fn Kitchen.my_events(self) -> List<Event> { @events.filter(event => event.cause != :hers) }
+
+fn Kitchen.ladles_taken(self) -> List<Int> { @my_events().map(event => event.ladles) }
+
+// Returns the first of my moments that her own stripes got in the way of. `alone` has the ladles
+// that each takes without them.
+fn Kitchen.first_hindered(self, alone: [Int]) -> Int? {
+  for at, event in @my_events() {
+    is_short = event.ladles < alone[at]
+    if event.cause == :mine(:hurry) {
+      covers_hers = event.ladles == 1 and @pours[event.stripe - 1].manner == :quiet
+      if covers_hers or (is_short and event.stripe == stripe_count - 1) { return at }
+    } else if is_short {
+      return at
+    }
+  }
+
+  none
+}
+
+// Fits her own stripes round my moments. The plan can only guess at that, since each stripe changes
+// how long the later ones take to set, so it's tried in the steamer until it works.
+fn arrange(day: Afternoon, seed: Int) -> Kitchen {
   wanted = plan.cues(day).map(cue => plan.ladles_wanted(cue.cause))
-  var kitchen = rehearse(day, plan.quiet_times(plan.lulls_after(day, wanted)), seed)
+  roomy = rehearse(day, plan.quiet_times(plan.lulls_after(day, wanted)), seed)
+  if roomy.ladles_taken() == wanted or roomy.ladles_taken().sum() == stripe_count { return roomy }
+
+  alone = rehearse(day, [], seed).ladles_taken()
+  var lulls = plan.lulls_after(day, alone)
+  loop {
+    kitchen = rehearse(day, plan.quiet_times(lulls), seed)
+    hindered = kitchen.first_hindered(alone) else return kitchen
+    plan.put_off(edit lulls, hindered)
+  }
+}
+
+pub fn cook(day: Afternoon, seed: Int) -> Day uses nothing {
+  var kitchen = arrange(day, seed)
   while not (kitchen.is_cool() and kitchen.is_free()) { kitchen.carry_on([]) }
   Day {
     pours: kitchen.pours,

@@ -139,3 +139,23 @@ test "a wait that can't have a ladle joins the one that's poured ahead of a hurr
   expect kitchen.pours.map(pour => after_two(pour.time)) == ["0:00", "6:30", "10:00"]
   expect kitchen.events[..3].map(event => event.stripe) == [0, 1, 2]
 }
+
+// The first letter of each pour's manner, when these lines follow "2:00 begin".
+fn manners(lines: Str) -> Text {
+  day = cooked("2:00 begin\n" + lines.replace(", ", "\n"))
+  day.pours.map(pour => pour.manner.name[..1]).join("")
+}
+
+test "her own stripes take the ladles that mine leave, and keep out of their way" {
+  set_time_limit(120s)
+  (lines, expected) = each(
+    // A moment that joins a stripe leaves its ladle for the lull.
+    ("3:30 wait, 3:31 bump, 3:32 wait", "pqqqqqqpq"),
+    ("3:30 bump, 3:31 wait", "pqqqqqqqp"),
+    // The wait needs two ladles in hand for the hurry, though that takes only one.
+    ("3:30 wait, 3:33 hurry", "pqqqqqprq"),
+    // On top of five of hers, the wait's stripe wouldn't have set in time for the bump.
+    ("3:10 wait, 3:16 bump", "pqqqqppqq"),
+  )
+  expect manners(lines) == expected
+}

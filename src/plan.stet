@@ -89,7 +89,7 @@ fn free_after(coming: [Cue], ladles: Int, free_before: Int) -> Int {
 }
 
 // A quiet stripe goes in the roomiest lull. If it would hold up an interruption, it goes last.
-fn add_quiet_stripe(edit lulls: List<Lull>) {
+fn add_quiet_stripe(edit lulls: [Lull]) {
   roomiest = lulls.find_max_by(lull => lull.seconds / (lull.stripes + 1))
     else panic("a lull follows the first pour")
   fits = lulls[roomiest].seconds / (lulls[roomiest].stripes + 1) >= setting_seconds
@@ -113,6 +113,14 @@ pub fn lulls_after(day: Afternoon, ladles: [Int]) -> List<Lull> {
 
   for _ in ladles.sum()..stripe_count { add_quiet_stripe(edit lulls) }
   lulls
+}
+
+// Moves the last quiet stripe before one of my moments to somewhere after it.
+pub fn put_off(edit lulls: List<Lull>, moment: Int) {
+  latest = lulls[..moment].find_last_where(lull => lull.stripes > 0)
+    else panic("only an earlier stripe can be in a moment's way")
+  lulls[latest].stripes -= 1
+  add_quiet_stripe(edit lulls[moment..])
 }
 
 // Returns the times at which her own stripes are due.
