@@ -10,9 +10,14 @@ pub type Act = wait | hurry | linger(Minutes) | bump
 pub data Memory { at: Int, words: Text }
 pub data Interruption { at: Int, act: Act, words: Text }
 
-// The interruptions are in order of time. She pours at `beginning`, and the child can come no
-// sooner than `arrival`.
-pub data Afternoon { beginning: Memory, interruptions: List<Interruption>, arrival: Memory }
+// The interruptions are in order of time, and she pours at `beginning`. If the arrival wasn't
+// written, the child can come no sooner than its time, and comes when she's ready.
+pub data Afternoon {
+  beginning: Memory,
+  interruptions: List<Interruption>,
+  arrival: Memory,
+  is_arrival_written: Bool,
+}
 
 pub table Problem | message: Str {
   bad_time        | "start with a time, such as 2:40 or 11:30am"
@@ -173,5 +178,6 @@ pub fn parse(text: Str) -> Afternoon uses nothing {
     interruptions.push(Interruption { at: line.at, act, words: line.words })
   }
 
-  Afternoon { beginning, interruptions, arrival }
+  is_arrival_written = lines.any(line => line.kind == :arrive)
+  Afternoon { beginning, interruptions, arrival, is_arrival_written }
 }

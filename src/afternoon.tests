@@ -11,6 +11,7 @@ test "reads each kind of line, in any order" {
       Interruption { at: 14 * hour + 50 * minute, act: :linger(7), words: "The rain." },
     ],
     arrival: Memory { at: 16 * hour, words: "Mei!" },
+    is_arrival_written: true,
   }
 }
 

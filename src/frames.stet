@@ -50,10 +50,10 @@ fn steaming(day: Day, scene: Scene) -> Html {
 
 fn arrival(day: Day) -> Html {
   """
-    {room.draw(day.arrival.at, :with_child, true)}
+    {room.draw(day.harvest.at, :with_child, true)}
     {diagram.ruler()}{diagram.sowing_times(day.pours)}
     {slice.on_plate(day.cake, stripe_count)}{slice.hand(690.0, 420.0, -14.0)}
-    {packet.caption("{clock.show(day.arrival.at)} · harvest", day.arrival.words, "Lift from the top.")}
+    {packet.caption("{clock.show(day.harvest.at)} · harvest", day.harvest.words, "Lift from the top.")}
     """
 }
 

@@ -98,6 +98,6 @@ pub fn draw(day: Day) -> Html {
 
   """
     <text x='420' y='210' text-anchor='middle' font-size='13' letter-spacing='3' fill='#55694b'>THE CROP, IN THE ORDER OF LIFTING</text>
-    {draw_entry(:moment(day.arrival.at, day.arrival.words), first_row - 33, 30)}{drawn}
+    {draw_entry(:moment(day.harvest.at, day.harvest.words), first_row - 33, 30)}{drawn}
     """
 }

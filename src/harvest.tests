@@ -25,7 +25,7 @@ fn expect_laid_out(day: Day) {
   (view, edges) = (viewer.look(draw(day)), rules(draw(day)))
   expect view.misplaced_lines(Bounds { left: 416.0, top: 215.0, right: 788.0, bottom: 1076.0 })
     == []
-  expect view.lines_between(215, edges[0]).has(clock.show(day.arrival.at).upper_ascii())
+  expect view.lines_between(215, edges[0]).has(clock.show(day.harvest.at).upper_ascii())
   expect edges.is_sorted() and edges.size == peel.pieces(day.cake).size + 1
 
   for at, piece in peel.pieces(day.cake) {

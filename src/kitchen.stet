@@ -51,15 +51,16 @@ pub type Day {
   pub readonly pours: List<Pour>,
   pub readonly events: List<Event>,
   pub readonly scenes: List<Scene>,
-  pub readonly arrival: Memory,
+  // When the peeling starts. This is the arrival, unless that came early and is one of the events.
+  pub readonly harvest: Memory,
   pub readonly cake: Tin,
   diary: ProofOnly<Diary>,
 }
   // The cake has set, and is one full ladle of each of nine stripes.
   claim @pours.size == stripe_count and is_all_set(@cake)
   claim every stripe in 0..stripe_count { amount(@cake, stripe) == ladleful }
-  claim scenes_lead_to(@scenes, @cake, @arrival.at)
-  claim pours_lead_to(@pours, @cake, @arrival.at)
+  claim scenes_lead_to(@scenes, @cake, @harvest.at)
+  claim pours_lead_to(@pours, @cake, @harvest.at)
 
 // The scenes are in order of time, and a cell that has set in one is the same ever after.
 pub spec fn scenes_lead_to(scenes: [Scene], tin: Tin, time: Int) -> Bool {
@@ -248,7 +249,8 @@ fn Kitchen.attend(edit self, coming: [Cue]) {
   var ladles = 0
   if cue.cause == :mine(:hurry) {
     ladles = @hurry(deadline)
-  } else if @pours.is_empty() or plan.has_ladle(coming, @ladles_left()) {
+  } else if cue.cause != :arrival
+      and (@pours.is_empty() or plan.has_ladle(coming, @ladles_left())) {
     ladles = @pour_when_free(deadline)
   }
 
@@ -307,14 +309,30 @@ fn arrange(day: Afternoon, seed: Int) -> Kitchen {
   }
 }
 
+// Cooks on after my last moment until the peeling can start, and returns that time and its words.
+fn Kitchen.finish(edit self, day: Afternoon) -> Memory {
+  while not (@is_cool() and @is_free()) {
+    if day.is_arrival_written and @time >= day.arrival.at { break }
+    @carry_on([])
+  }
+
+  is_cool_in_time = @cool_at is some(time) and time < day.arrival.at + minute
+  is_early = day.is_arrival_written and not is_cool_in_time
+  if is_early { @attend([plan.arrival_cue(day)]) }
+  while not @is_cool() { @carry_on([]) }
+
+  words = if is_early { "The cake is cool at last." } else { day.arrival.words }
+  Memory { at: max(day.arrival.at, @time), words }
+}
+
 pub fn cook(day: Afternoon, seed: Int) -> Day uses nothing {
   var kitchen = arrange(day, seed)
-  while not (kitchen.is_cool() and kitchen.is_free()) { kitchen.carry_on([]) }
+  harvest = kitchen.finish(day)
   Day {
     pours: kitchen.pours,
     events: kitchen.events,
     scenes: kitchen.scenes,
-    arrival: Memory { at: max(day.arrival.at, kitchen.time), words: day.arrival.words },
+    harvest,
     cake: kitchen.steamer.tin,
     diary: kitchen.diary,
   }

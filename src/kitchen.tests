@@ -23,14 +23,14 @@ test "moments with room between them happen on time" {
   remembered_pours = day.pours[1..].filter(pour => pour.manner != :quiet)
   expect remembered_pours.map(pour => clock.show(pour.time))
     == ["2:11 pm", "2:15 pm", "2:40 pm", "3:00 pm"]
-  expect clock.show(day.arrival.at) == "5:00 pm"
+  expect clock.show(day.harvest.at) == "5:00 pm"
 }
 
 test "when no lull has room, her own stripes go last and the child waits" {
   day = cooked("2:00 begin\n2:19 wait a\n2:38 wait b\n2:57 wait c\n3:16 wait d\n3:45 arrive")
   expect day.events[1..5].map(event => "{clock.show(day.pours[event.stripe].time)} {event.words}")
     == ["2:19 pm a", "2:38 pm b", "2:57 pm c", "3:16 pm d"]
-  expect clock.show(day.arrival.at) == "4:18 pm"
+  expect clock.show(day.harvest.at) == "4:18 pm"
 }
 
 test "a hurried stripe has set at the walls, and is stuck in the middle" {
@@ -79,7 +79,7 @@ test "a hurry covers a stripe at three and a half minutes, and an early child wa
 
   done = day.scenes.last_where(scene => scene.doing == :tending) else panic("she tends the cake")
   expect done.steamer.tin.has_set() and done.steamer.tin.beds.size == 9
-  expect day.arrival.at == done.time + 20 * minute
+  expect day.harvest.at == done.time + 20 * minute
 }
 
 test "she's at the window from when the ladle is empty, for just as long as I wrote" {
@@ -158,4 +158,30 @@ test "her own stripes take the ladles that mine leave, and keep out of their way
     ("3:10 wait, 3:16 bump", "pqqqqppqq"),
   )
   expect manners(lines) == expected
+}
+
+test "an arrival is early only in a minute before the one in which the cake is cool" {
+  set_time_limit(120s)
+  cool_at = cooked(remembered.all_stuck).harvest.at
+  expect cool_at % minute > 0
+
+  on_time = cooked("{remembered.all_stuck}\n{clock.show(cool_at)} arrive Mei.")
+  expect on_time.harvest == Memory { at: cool_at, words: "Mei." }
+  expect on_time.events.all(event => event.cause != :arrival)
+
+  early = cooked("{remembered.all_stuck}\n{clock.show(cool_at - minute)} arrive Mei.")
+  expect early.harvest == Memory { at: cool_at, words: "The cake is cool at last." }
+  expect early.events.last() is some(event) and event.words == "Mei." and event.stripe == 8
+}
+
+test "an early child joins the newest stripe, and she leaves the window to cook on" {
+  day = cooked("2:00 begin\n2:10 linger 90m\n2:30 arrive Mei.")
+  expect day.events[2..4].map(event => (after_two(event.time), event.cause, event.stripe))
+    == [("30:00", :arrival, 1), ("30:00", :hers, 2)]
+}
+
+test "a child who finds the cake cool doesn't wait for a lingering to end" {
+  set_time_limit(120s)
+  day = cooked("{remembered.all_stuck}\n3:40 linger 90m\n3:45 arrive Mei.")
+  expect day.harvest == Memory { at: clock.parse("3:45"), words: "Mei." }
 }

@@ -287,6 +287,68 @@ test "the default afternoon has room for every moment" with scenarios {
   })
 }
 
+test "ties happen in written order, with begin first and arrive last" with scenarios {
+  set_time_limit(120s)
+  input = """
+    2:00 wait Apron.
+    2:00 begin Go.
+    2:02 wait Kettle.
+    2:15 wait One.
+    2:15 wait Radio.
+    4:00 arrive Mei.
+    2:30 wait Two.
+    2:45 wait Three.
+    3:00 wait Four.
+    3:15 wait Five.
+    3:30 wait Six.
+    3:45 wait Seven.
+    4:00 wait Eight.
+    """
+  stdout = """
+     4:27 pm  The cake is cool at last.
+     4:00 pm  Mei.
+     4:00 pm  Eight.
+              No. 9, green. Level, and not a mark on it.
+     3:45 pm  Seven.
+              No. 8, white. Level, and not a mark on it.
+     3:30 pm  Six.
+              No. 7, pink. Level, and not a mark on it.
+     3:15 pm  Five.
+              No. 6, green. Level, and not a mark on it.
+     3:00 pm  Four.
+              No. 5, white. Level, and not a mark on it.
+     2:45 pm  Three.
+              No. 4, pink. Level, and not a mark on it.
+     2:30 pm  Two.
+              No. 3, green. Level, and not a mark on it.
+     2:15 pm  Radio.
+     2:15 pm  One.
+              No. 2, white. Level, and not a mark on it.
+     2:02 pm  Kettle.
+     2:00 pm  Apron.
+     2:00 pm  Go.
+              No. 1, pink. Level, and not a mark on it.
+    """
+  with_tool(() => {
+    expect run_command("-", input: input) == CommandResult { stdout: stdout + "\n" }
+  })
+}
+
+test "an early child calls her from the window, and a wait doesn't" with scenarios {
+  set_time_limit(120s)
+  lines = "3:45 wait Seven.\n4:00 linger 90m Rain.\n4:15 wait Thunder.\n4:30 arrive Mei."
+  captions = """
+     4:50 pm  The cake is cool at last.
+     4:30 pm  Mei.
+     4:15 pm  Thunder.
+     4:00 pm  Rain.
+              No. 9, green. Drips from the lid left 6 pits.
+     3:45 pm  Seven.
+              No. 8, white. Level, and not a mark on it.
+    """
+  with_tool(() => expect_ending(lines, captions))
+}
+
 test "it saves numbered frames, and clears only those left from a longer afternoon" with scenarios {
   set_time_limit(120s)
   old_frame = old_picture()

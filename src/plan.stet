@@ -3,7 +3,7 @@ import ./afternoon { Act, Afternoon }
 import ./clock { minute }
 import ./tin { stripe_count }
 
-pub type Cause = mine(Act) | hers
+pub type Cause = mine(Act) | hers | arrival
 
 // Something that's to happen in the minute that starts at `at`.
 pub data Cue { at: Int, cause: Cause, words: Text }
@@ -31,10 +31,14 @@ pub fn quiet_cue(at: Int, stripe: Int) -> Cue {
   Cue { at, cause: :hers, words: quiet_words[stripe - 1] }
 }
 
-// Returns my moments in order, starting with the first pour.
+// Returns my moments in order, from the first pour to the last before the arrival.
 pub fn cues(day: Afternoon) -> List<Cue> {
   [Cue { at: day.beginning.at, cause: :mine(:wait), words: day.beginning.words }]
     + day.interruptions.map(one => Cue { at: one.at, cause: :mine(one.act), words: one.words })
+}
+
+pub fn arrival_cue(day: Afternoon) -> Cue {
+  Cue { at: day.arrival.at, cause: :arrival, words: day.arrival.words }
 }
 
 // How many ladles a moment takes if there's room for it.
@@ -98,7 +102,9 @@ fn add_quiet_stripe(edit lulls: [Lull]) {
 
 // Returns the lull after each of my moments, and shares out among them the ladles that mine leave.
 pub fn lulls_after(day: Afternoon, ladles: [Int]) -> List<Lull> {
-  mine = cues(day)
+  var mine = cues(day)
+  if day.is_arrival_written { mine.push(arrival_cue(day)) }
+
   var lulls = List<Lull>(), free_at = day.beginning.at
   for at, taken in ladles {
     free_at = free_after(mine[at..], taken, free_at)

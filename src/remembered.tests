@@ -40,3 +40,16 @@ pub const eventful: Str = """
   2:20 wait Cups.
   3:00 arrive Child.
   """
+
+// All nine stripes come away as one, and none is her own.
+pub const all_stuck: Str = """
+  2:00 begin
+  2:01 hurry
+  2:02 hurry
+  2:03 hurry
+  2:04 hurry
+  2:05 hurry
+  2:06 hurry
+  2:07 hurry
+  2:08 hurry
+  """

@@ -23,6 +23,7 @@ pub fn pose_for(cause: Cause) -> Pose {
     :mine(:hurry) => :running
     :mine(:linger(_)) => :at_window
     :mine(:bump) => :startled
+    :arrival => :with_child
   }
 }
 

@@ -53,7 +53,7 @@ fn timed(time: Int, words: Str) -> Text { "{clock.show(time).pad_start(8)}  {wor
 
 // Returns the lines that the command prints.
 pub fn tell(day: Day) -> List<Text> uses nothing {
-  var lines: List<Text> = [timed(day.arrival.at, day.arrival.words)]
+  var lines: List<Text> = [timed(day.harvest.at, day.harvest.words)]
   for one in captions(day) {
     for event in one.events { lines.push(timed(event.at, event.words)) }
     lines.push("          {stripe_name(one.stripe)}. {one.mark}")
