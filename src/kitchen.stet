@@ -8,6 +8,7 @@ import ./steamer { Steamer, ladleful, pour_seconds }
 import ./tin {
   Tin, amount, is_all_set, is_bed_of, is_firm, keeps_set_cells, stays_set, stripe_count,
 }
+import ./traces { Traces }
 
 // How many cells a knock raises one end of the tin.
 const knock = 11
@@ -54,6 +55,7 @@ pub type Day {
   // When the peeling starts. This is the arrival, unless that came early and is one of the events.
   pub readonly harvest: Memory,
   pub readonly cake: Tin,
+  pub readonly traces: List<Traces>,
   diary: ProofOnly<Diary>,
 }
   // The cake has set, and is one full ladle of each of nine stripes.
@@ -334,6 +336,7 @@ pub fn cook(day: Afternoon, seed: Int) -> Day uses nothing {
     scenes: kitchen.scenes,
     harvest,
     cake: kitchen.steamer.tin,
+    traces: kitchen.steamer.traces,
     diary: kitchen.diary,
   }
 }

@@ -1,6 +1,7 @@
-// Reads the marks in a finished cake. It's given only the cells, so it can't report a flaw that the
-// simulation didn't make.
+// Reads the marks in a finished cake. It's given only the cells and the steamer's traces, so it
+// can't report a flaw that the simulation didn't make.
 import ./tin { Column, Stripe, Tin, width }
+import ./traces { Traces, pit_depth }
 
 // Lengths are in cells.
 pub type Mark =
@@ -11,8 +12,7 @@ pub type Mark =
   | levels_the_last
   | level
 
-// A pit is at least this deep, with ground that high within `pit_reach` on both sides.
-const pit_depth = 2
+// A pit has higher ground within this many columns on both sides.
 const pit_reach = 6
 const least_slant = 4
 
@@ -88,31 +88,52 @@ fn is_in_pit(heights: [Int], x: Int) -> Bool {
     and heights[x + 1..].first_items(pit_reach).any(height => height >= heights[x] + pit_depth)
 }
 
-fn count_pits(heights: [Int]) -> Int {
-  var pits = 0
-  for x in 1..heights.size {
-    if is_in_pit(heights, x) and not is_in_pit(heights, x - 1) { pits += 1 }
+// Counts the hollows that have at least one column which the lid is to blame for.
+fn count_pits(heights: [Int], is_from_lid: fn(Int) -> Bool) -> Int {
+  var pits = 0, is_counted = false
+  for x in 0..heights.size {
+    if not is_in_pit(heights, x) {
+      is_counted = false
+    } else if not is_counted and is_from_lid(x) {
+      pits += 1
+      is_counted = true
+    }
   }
 
   pits
 }
 
-// Returns the plainest mark on a stripe.
-pub fn find(cake: Tin, stripe: Stripe) -> Mark {
-  claim shows(cake, stripe, result)
-  claim (result is :marbled(_, _))
-    == (jumbled_columns(cake, stripe) + jumbled_columns(cake, stripe - 1) > 0)
-
+fn marbling(cake: Tin, stripe: Stripe) -> Mark? {
   above = marbled_span(cake, stripe)
   if above > 0 { return :marbled(stripe + 1, above) }
   below = marbled_span(cake, stripe - 1)
-  if below > 0 { return :marbled(stripe - 1, below) }
+  if below > 0 { :marbled(stripe - 1, below) } else { none }
+}
 
+// Returns each kind of flaw that a stripe has: marbling, pits and then a slant. One that has none
+// of those gets one of the other marks.
+pub fn find(cake: Tin, stripe: Stripe, traces: Traces) -> List<Mark> {
+  claim result.size > 0 and every mark in result { shows(cake, stripe, mark) }
+  claim (result[0] is :marbled(_, _))
+    == (jumbled_columns(cake, stripe) + jumbled_columns(cake, stripe - 1) > 0)
+  claim (result[result.size - 1] is :slanted(_))
+    == ((top(cake, stripe, width - 1) - top(cake, stripe, 0)).abs() >= 4)
+
+  // The lid isn't blamed unless a drop fell on this very stripe.
+  claim every mark in result { mark is not :pitted(_) or traces.was_dripped_on }
+
+  var flaws = List<Mark>()
+  if marbling(cake, stripe) is some(mark) { flaws.push(mark) }
+
+  // A curl or a knock can leave hollows too, and then only those with a drop's dent in them count.
   heights = surface(cake, stripe)
-  pits = count_pits(heights)
-  if pits > 0 { return :pitted(pits) }
+  is_disturbed = traces.was_tipped or marbled_span(cake, stripe) > 0
+  pits = count_pits(heights, x => not is_disturbed or traces.dents.any(dent => dent.x == x))
+  if traces.was_dripped_on and pits > 0 { flaws.push(:pitted(pits)) }
   rise = heights[width - 1] - heights[0]
-  if rise.abs() >= least_slant { return :slanted(rise) }
-  if not is_flat(heights) { return :rippled }
-  if is_flat(surface(cake, stripe - 1)) { :level } else { :levels_the_last }
+  if rise.abs() >= least_slant { flaws.push(:slanted(rise)) }
+
+  if not flaws.is_empty() { return flaws }
+  if not is_flat(heights) { return [:rippled] }
+  if is_flat(surface(cake, stripe - 1)) { [:level] } else { [:levels_the_last] }
 }

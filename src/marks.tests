@@ -1,4 +1,5 @@
 import ./tin { Place }
+import ./traces { Dent }
 
 // Makes a cake of two stripes, with a level top and this boundary between them.
 fn cake_with(boundary: fn(Int) -> Int) -> Tin {
@@ -16,28 +17,53 @@ fn cake_with(boundary: fn(Int) -> Int) -> Tin {
   cake
 }
 
+fn dented(columns: [Int]) -> Traces {
+  Traces { was_dripped_on: true, dents: columns.map(x => Dent { x, height: 10 }) }
+}
+
+// The one mark on a stripe that drops have fallen on.
+fn only_mark(cake: Tin, stripe: Stripe) -> Mark {
+  found = find(cake, stripe, dented([]))
+  expect found.size == 1
+  found[0]
+}
+
 test "each shape of boundary has its mark" {
-  expect find(cake_with(_ => 10), each(0, 1)) == :level
-  expect find(cake_with(x => if x % 40 is 10..=14 { 7 } else { 10 }), 0) == :pitted(4)
-  expect find(cake_with(x => 14 - x / 16), 0) == :slanted(-8)
-  expect find(cake_with(x => if x == 50 { 9 } else { 10 }), 0) == :rippled
-  expect find(cake_with(x => 14 - x / 16), 1) == :levels_the_last
+  expect only_mark(cake_with(_ => 10), each(0, 1)) == :level
+  expect only_mark(cake_with(x => if x % 40 is 10..=14 { 7 } else { 10 }), 0) == :pitted(4)
+  expect only_mark(cake_with(x => 14 - x / 16), 0) == :slanted(-8)
+  expect only_mark(cake_with(x => if x == 50 { 9 } else { 10 }), 0) == :rippled
+  expect only_mark(cake_with(x => 14 - x / 16), 1) == :levels_the_last
 }
 
 test "both stripes are marbled where they've changed places" {
   var cake = cake_with(_ => 10)
   for x in 30..36 { cake.exchange(Place { x, y: 8 }, Place { x, y: 12 }) }
-  expect find(cake, 0) == :marbled(1, 6) and find(cake, 1) == :marbled(0, 6)
+  expect only_mark(cake, 0) == :marbled(1, 6) and only_mark(cake, 1) == :marbled(0, 6)
 }
 
 test "a pit is a millimeter deep, and has a rim on both sides" {
-  expect find(cake_with(x => if x is 50..=52 { 8 } else { 10 }), 0) == :pitted(1)
-  expect find(cake_with(x => if x is 50..=52 { 9 } else { 10 }), 0) == :rippled
-  expect find(cake_with(x => if x < 3 { 8 } else { 10 }), 0) == :rippled
-  expect find(cake_with(x => if x is 50..=90 { 8 } else { 10 }), 0) == :rippled
+  expect only_mark(cake_with(x => if x is 50..=52 { 8 } else { 10 }), 0) == :pitted(1)
+  expect only_mark(cake_with(x => if x is 50..=52 { 9 } else { 10 }), 0) == :rippled
+  expect only_mark(cake_with(x => if x < 3 { 8 } else { 10 }), 0) == :rippled
+  expect only_mark(cake_with(x => if x is 50..=90 { 8 } else { 10 }), 0) == :rippled
 }
 
 test "a slant is two millimeters or more, and rises to the right" {
-  expect find(cake_with(x => 8 + x * 4 / 143), 0) == :slanted(4)
-  expect find(cake_with(x => 8 + x * 3 / 143), 0) == :rippled
+  expect only_mark(cake_with(x => 8 + x * 4 / 143), 0) == :slanted(4)
+  expect only_mark(cake_with(x => 8 + x * 3 / 143), 0) == :rippled
+}
+
+test "a stripe can have every kind of flaw, and only a dented hollow is a pit" {
+  var cake = cake_with(x => 14 - x / 16 - if x % 40 is 10..=14 { 3 } else { 0 })
+  cake.exchange(Place { x: 30, y: 2 }, Place { x: 30, y: 18 })
+  expect find(cake, 0, dented([11, 12, 30, 52])) == [:marbled(1, 1), :pitted(2), :slanted(-8)]
+  expect find(cake, 0, dented([30])) == [:marbled(1, 1), :slanted(-8)]
+}
+
+test "a hollow isn't a pit if no drop fell, or if a knock may have made it" {
+  cake = cake_with(x => if x is 50..=52 { 8 } else { 10 })
+  expect find(cake, 0, Traces {}) == [:rippled]
+  expect find(cake, 0, Traces { ..dented([20]), was_tipped: true }) == [:rippled]
+  expect find(cake, 0, Traces { ..dented([51]), was_tipped: true }) == [:pitted(1)]
 }

@@ -1,7 +1,7 @@
 // The faded seed packet that every picture is printed on.
 import markup
 import random
-import ./lettering { Area }
+import ./lettering { Area, Style }
 import ./tin { Color }
 
 const paper: Html = embed "art/paper.svg"
@@ -50,12 +50,13 @@ fn wear() -> Html {
 // Draws the box under the diagram: a heading, a moment, and a remark in smaller type.
 pub fn caption(heading: Str, words: Str, remark: Str) -> Html {
   body = lettering.paragraph(words, Area { x: 90, y: 968, width: 660, height: 70 }, 24.0)
+  foot = Area { x: 60, y: 1041, width: 720, height: 32 }
   """
     <path d='M76 936H764' stroke='#5f7355'/>
     <g text-anchor='middle'>
     <text x='420' y='960' font-size='15' letter-spacing='2' fill='#a45d5e'>{heading.upper_ascii()}</text>
-    <text x='420' y='1058' font-size='16' fill='#55694b'>{remark}</text>
     </g>{body}
+    <g fill='#55694b'>{lettering.paragraph(remark, foot, 16.0, Style { is_italic: false })}</g>
     """
 }
 

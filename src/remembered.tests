@@ -53,3 +53,6 @@ pub const all_stuck: Str = """
   2:07 hurry
   2:08 hurry
   """
+
+// The second stripe has every kind of flaw.
+pub const every_flaw: Str = "2:00 begin\n2:03 hurry\n2:03 bump\n2:04 linger"

@@ -9,6 +9,7 @@ import ./tin {
   Heat, Tin, amount, degree, is_bed_of, stays_set, stripe_count, keeps_batter, keeps_set_cells,
   room_heat, steam_heat, width,
 }
+import ./traces { Traces }
 import ./water { Puddles }
 
 // A ladle holds enough to cover the tin this many cells deep.
@@ -31,6 +32,8 @@ pub type Steamer {
   pub readonly puddles: Puddles = Puddles.new(),
   // The columns that drops fell on in the last second.
   pub readonly drops: List<Int> = [],
+  // There's one for each stripe so far.
+  pub readonly traces: List<Traces> = [],
   pub readonly seconds_to_pour: Int = 0,
   eddies: List<Eddy> = [],
   rng: random.Rng,
@@ -79,10 +82,14 @@ pub fn Steamer.tip_ladle(edit self) {
 
   @uncover()
   @tin.begin_stripe()
+  @traces.push(Traces {})
   @seconds_to_pour = pour_seconds
 }
 
-pub fn Steamer.knock_askew(edit self, tilt: Int) { @tilt = tilt }
+pub fn Steamer.knock_askew(edit self, tilt: Int) {
+  @tilt = tilt
+  if edit @traces.last() is some(newest) { newest.note_knock(@tin) }
+}
 
 pub fn Steamer.wipe_lid(edit self) {
   if edit @lid is some(cover) { cover.wipe() }
@@ -119,7 +126,11 @@ fn Steamer.pour(edit self) {
 
 fn Steamer.drip(edit self) {
   @drops = if edit @lid is some(cover) { cover.condense(edit @rng) } else { [] }
-  for x in @drops { @puddles.catch_drop(edit @tin, x) }
+  for x in @drops {
+    @traces[@traces.size - 1].note_drop(@tin, x)
+    @puddles.catch_drop(edit @tin, x)
+  }
+
   @puddles.settle(@tin, edit @rng)
 }
 
@@ -131,5 +142,6 @@ pub fn Steamer.tick(edit self) {
   flow.spread(edit @tin, @tilt)
   for edit swirl in @eddies { swirl.turn(edit @tin) }
   @eddies.retain(swirl => not swirl.is_spent())
+  for stripe in 0..@traces.size { @traces[stripe].forget_healed(@tin, stripe) }
   heat.conduct(edit @tin, @air())
 }

@@ -69,6 +69,7 @@ test "drips pit batter that's thickening" (seed: u8) {
   steamer.tip_ladle()
   steamer.neglect(600)
   expect steamer.tin.columns.any(column => column.cells.size <= ladle_depth - 2)
+  expect steamer.traces[0].dents.any(dent => steamer.tin.height(dent.x) <= ladle_depth - 2)
 }
 
 test "runny batter heals after a drip" {
@@ -76,7 +77,7 @@ test "runny batter heals after a drip" {
   steamer.tip_ladle()
   while steamer.drops.is_empty() { steamer.tick() }
   steamer.run_until_set()
-  expect steamer.is_level()
+  expect steamer.is_level() and steamer.traces == [Traces { was_dripped_on: true }]
 }
 
 test "drips only puddle on a stripe that has set, and she blots them before she pours" {
@@ -85,6 +86,10 @@ test "drips only puddle on a stripe that has set, and she blots them before she 
   steamer.run_until_set()
   steamer.neglect(600)
   expect steamer.is_level() and steamer.puddles.depths.sum() > 0
+
+  // It's too late for a knock to leave a trace, too.
+  steamer.knock_askew(10)
+  expect steamer.traces == [Traces {}]
 
   steamer.tip_ladle()
   expect steamer.puddles.depths.sum() == 0

@@ -22,15 +22,18 @@ fn describe(mark: Mark) -> Text {
   }
 }
 
+fn flaws(day: Day, stripe: Stripe) -> Text {
+  marks.find(day.cake, stripe, day.traces[stripe]).map(mark => describe(mark)).join(" ")
+}
+
 pub fn caption(day: Day, stripe: Stripe) -> Caption {
   claim result.stripe == stripe
   claim result.events == day.events.filter(event => event.stripe == stripe).reversed()
   claim result.mark
-    == describe(marks.find(day.cake, stripe))
-      + if is_firm(day.cake.beds[stripe]) { "" } else { " The two won't part." }
+    == flaws(day, stripe) + if is_firm(day.cake.beds[stripe]) { "" } else { " The two won't part." }
 
   events = day.events.filter(event => event.stripe == stripe).reversed()
-  var mark = describe(marks.find(day.cake, stripe))
+  var mark = flaws(day, stripe)
   if day.cake.beds[stripe].heights.has(none) { mark.add(" The two won't part.") }
   Caption { stripe, events, mark }
 }

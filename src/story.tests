@@ -2,6 +2,7 @@ import ./afternoon
 import ./peel
 import ./remembered { Steps }
 import ./tin { Tin }
+import ./traces { Dent, Traces }
 
 test describe {
   :marbled(2, 78)  => "Marbled with the green for 39 mm."
@@ -46,7 +47,7 @@ fn expect_true_of_the_cells(day: Day) {
         expect one.mark == measured_marbling(day.cake, stripe, stripe - 1) + " The two won't part."
       }
       some(:mine(:bump)) => expect one.mark == measured_slant(day.cake, stripe)
-      else => expect one.mark == describe(marks.find(day.cake, stripe))
+      else => expect one.mark == flaws(day, stripe)
     }
   }
 }
@@ -102,7 +103,8 @@ test "the day runs backward, and each mark is on the stripe of its moment" (
     own = all.filter(one => event.stripe - event.ladles < one.stripe <= event.stripe)
     expect own.size == step.trouble.stripes
     for one in own {
-      mark = marks.find(day.cake, one.stripe)
+      [mark] = marks.find(day.cake, one.stripe, day.traces[one.stripe])[..]
+        else panic("a moment left two marks")
       expect match step.trouble {
         :hurry => mark is :marbled(_, _)
         :linger => mark is :pitted(_)
@@ -113,6 +115,35 @@ test "the day runs backward, and each mark is on the stripe of its moment" (
   }
 
   for one in all.filter(one => day.pours[one.stripe].manner == :quiet) {
-    expect marks.find(day.cake, one.stripe) is :level | :levels_the_last
+    expect marks.find(day.cake, one.stripe, day.traces[one.stripe])[..]
+      is [:level | :levels_the_last]
   }
+}
+
+test "the lid is blamed for the hollows that its drips made, and not for a curl's or a knock's" {
+  set_time_limit(120s)
+  (lines, has_drips) = each(
+    ("2:20 wait\n2:21 bump", false),
+    ("2:20 wait\n2:22 bump", false),
+    ("2:20 wait\n2:23 hurry", false),
+    ("2:20 linger\n2:25 hurry", true),
+  )
+  day = kitchen.cook(afternoon.parse("2:00 begin\n{lines}"), 9)
+  dents = List.filled_by(144, x => Dent { x, height: 30 })
+  hollows = pits_in(marks.find(day.cake, 2, Traces { was_dripped_on: true, dents }))
+  pits = pits_in(marks.find(day.cake, 2, day.traces[2]))
+
+  // The lid drips in six places.
+  expect pits < hollows and pits <= 6 and (pits > 0) == has_drips
+  expect caption(day, 2).mark.contains("Drips from the lid") == has_drips
+}
+
+fn pits_in(found: [Mark]) -> Int {
+  found.sum(mark => if mark is :pitted(pits) { pits } else { 0 })
+}
+
+test "a stripe that's rushed, knocked and left has all four sentences" {
+  day = kitchen.cook(afternoon.parse(remembered.every_flaw), 9)
+  starts = caption(day, 1).mark.split_text(". ").map(sentence => "{sentence.first_bytes(7)}")
+  expect starts == ["Marbled", "Drips f", "Set on ", "The two"]
 }
