@@ -1,6 +1,10 @@
 # Notes
 
 ## Open questions
+- Must a `wait` leave a ladle for a later moment that won't use it? The ticket's words say so, but in
+  its fifth case the 3:45 wait leaves just one for a 4:00 bump and a 4:01 linger. For now the words
+  hold, unless the ladle would be left over for her own events. Then the earliest such wait has it, if
+  that changes no other moment's ladles.
 - A ladle takes 24 seconds to empty, and she can't knock the tin or go to the window until it has.
   What if it tips in the last 24 seconds of a bump's or a linger's minute? For now the moment begins
   with that ladle, and keeps its minute in the captions and on the clock in its frame, though the
@@ -33,7 +37,8 @@
 - A moment happens as early in its minute as it can. In a tie, `begin` is first and `arrive` last.
 - A `wait`, `linger` or `bump` starts a stripe if a ladle is left and she's free within its minute:
   the cake has set, and she's back from the window. A `wait` must also leave a ladle for each later
-  linger and bump, and two for each later hurry. Otherwise the moment joins the newest stripe.
+  linger and bump, and two for each later hurry, unless one would be left over, as above. Otherwise
+  the moment joins the newest stripe.
 - A hurry pours one ladle on a stripe that's still wet. Otherwise it pours two, the first three and a
   half minutes ahead, or as soon after as she's free. A `wait` that can't have a ladle may join that
   first one. She pours a last ladle at the hurry's time. If she can pour none in its minute, it joins.

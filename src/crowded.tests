@@ -64,6 +64,7 @@ fn expect_stripes_by_the_rules(day: Day, lines: [Interruption], seed: Int) {
   began = day.pours[0].time
   mine = day.events.filter(event => event.cause is :mine(_))
   var past = Past { began, had_set: replay(day, seed), last_pour: began }
+  var has_taken_kept = false
   for at, line in lines {
     (before, event) = (mine[at], mine[at + 1])
     (soonest, deadline) = (max(line.at, before.time), line.at + 60)
@@ -75,17 +76,24 @@ fn expect_stripes_by_the_rules(day: Day, lines: [Interruption], seed: Int) {
     var expected = List<Int>()
     if line.act != :hurry {
       kept = if line.act == :wait { lines[at..].sum(later => reserved(later.act)) } else { 0 }
-      if used + kept < 9
-          and first_second(soonest, deadline, time => past.is_free(time)) is some(time) {
-        expected = [time]
+      if first_second(soonest, deadline, time => past.is_free(time)) is some(time) {
+        // A wait may take a ladle that's kept for later moments only if none of them then goes
+        // short.
+        takes_kept = line.act == :wait and used + kept >= 9 and event.ladles == 1
+        if used + kept < 9 or takes_kept { expected = [time] }
+        expect line.act == :wait or used < 9 or not has_taken_kept
+        has_taken_kept = has_taken_kept or takes_kept
       }
     } else if used == 8 or (used < 8 and past.is_wet(soonest) and event.ladles < 2) {
       expected = [max(soonest, past.last_pour + 24)].filter(time => time < deadline)
       expect day.pours[used - 1].manner != :quiet
+      expect past.is_wet(soonest) or not has_taken_kept
     } else if used < 8 {
       first = first_second(line.at - 210, soonest + 1, time => past.is_free(time))
         else panic("she poured two ladles on a wet stripe")
       expected = [first, max(soonest, first + 24)]
+    } else {
+      expect past.last_pour + 24 >= deadline or not has_taken_kept
     }
 
     expect poured == expected

@@ -1,7 +1,7 @@
 import ./afternoon
 import ./remembered
 import ./tin { Color }
-import ./viewer { Point, View, middle_of }
+import ./viewer { Bounds, Point, View, middle_of }
 
 fn eventful_day() -> Day { kitchen.cook(afternoon.parse(remembered.eventful), 1) }
 
@@ -93,4 +93,112 @@ test "the child arrives, and peels from the top down, with each stripe under its
   }
 
   expect frames[at + 1..].map(frame => frame.picture.xml()) == [harvest.draw(day).xml()]
+}
+
+// Where she stands tells what she's doing.
+const stances = [
+  (332, "stove"),
+  (326, "ladle"),
+  (346, "startled"),
+  (538, "running"),
+  (566, "window"),
+  (378, "greeting"),
+]
+
+// A frame's heading and words, what she's doing, and who else is there.
+fn summary(frame: Frame) -> Text {
+  svg = frame.picture.xml()
+  var seen = heading_and_words(viewer.look(frame.picture))
+  for (x, name) in stances {
+    if svg.contains("translate({x} 346)") { seen.add(" {name}") }
+  }
+
+  for name in ["bus", "child"] {
+    if svg.contains("href='#{name}'") { seen.add(" {name}") }
+  }
+
+  expect svg.contains("href='#ladle'") == (seen.contains(" ladle") and not svg.contains("#hand"))
+  seen
+}
+
+const crowded: Str = """
+  2:00 begin Go.
+  2:00 bump Elbow.
+  2:03 hurry Phone.
+  2:20 linger 30m Bus stop.
+  2:25 wait Thunder.
+  2:30 hurry The BUS!
+  2:33 wait Kettle.
+  2:33 arrive Mei, by bus.
+  """
+
+test "every moment has a frame to read on the way there, and another on the way back" {
+  set_time_limit(120s)
+  frames = all(kitchen.cook(afternoon.parse(crowded), 1))
+  held = frames.filter(frame => frame.tenths == 40).map(frame => summary(frame))
+  mine: List<Text> = [
+    "2:00 PM · NO. 1, PINK: Go. ladle",
+    "2:00 PM · NO. 1, PINK: Elbow. startled",
+    "2:03 PM · NO. 2, WHITE: Phone. ladle",
+    "2:20 PM · NO. 3, GREEN: Bus stop. window",
+    "2:25 PM · NO. 3, GREEN: Thunder. window",
+    "2:30 PM · NO. 5, WHITE: The BUS! ladle bus",
+    "2:33 PM · NO. 5, WHITE: Kettle. stove",
+    "2:33 PM · NO. 5, WHITE: Mei, by bus. greeting bus child",
+  ]
+
+  // Four of her own follow mine, and then the harvest.
+  expect held.size == 25 and held[..8] == mine
+  expect held[12].ends_with("HARVEST: The cake is cool at last. greeting child")
+  expect held[8..17].all(seen => seen.ends_with(" child") and not seen.contains("bus"))
+  expect held[13..17] == held[8..12].reversed()
+  expect held[17..].reversed() == mine.map(
+    seen => seen.replace("Phone. ladle", "Phone. running").replace("! ladle", "! running")
+  )
+
+  // While she cooks, the child is there from the arrival on, and a bus only comes with its own
+  // words.
+  var has_come = false
+  for frame in frames {
+    seen = summary(frame)
+    has_come = has_come or seen.contains("Mei")
+    expect seen.ends_with(" child") == has_come
+    expect not seen.trim_suffix(" child").ends_with(" bus")
+      or seen.contains("BUS!")
+      or seen.contains("Mei")
+    expect not (seen.contains("Elbow. ladle") or seen.contains("stop. ladle"))
+    if seen.contains("HARVEST") { break }
+  }
+}
+
+test "a knock that has to wait for the ladle keeps its minute, and the clock doesn't go back" {
+  set_time_limit(120s)
+  day = kitchen.cook(afternoon.parse("2:00 begin\n2:00 hurry\n2:00 hurry\n2:00 bump Elbow."), 1)
+  knock = day.scenes.find_where(scene => scene.event_count == 4) else panic("she knocks the tin")
+  seen = all(day)[..knock + 2].map(frame => summary(frame))
+  expect day.scenes[knock].time == clock.parse("2:01") + 12
+  expect seen[knock] == "2:00 PM · NO. 3, GREEN: Elbow. startled"
+  expect seen[..knock].all(one => one.starts_with("2:00") and not one.contains("Elbow"))
+  expect seen[knock + 1].starts_with("2:01")
+}
+
+test "moments have their frames after the flame is out, and a child who walks brings no bus" {
+  set_time_limit(120s)
+  lines = "3:05 hurry Phone.\n3:10 bump Cat.\n3:25 linger Dusk.\n3:30 arrive Mei."
+  frames = all(kitchen.cook(afternoon.parse("{remembered.all_stuck}\n{lines}"), 1))
+  expect frames.filter(frame => frame.tenths == 40)[9..13].map(frame => summary(frame)) == [
+    "3:05 PM · NO. 9, GREEN: Phone. running",
+    "3:10 PM · NO. 9, GREEN: Cat. startled",
+    "3:25 PM · NO. 9, GREEN: Dusk. window",
+    "3:30 PM · HARVEST: Mei. greeting child",
+  ]
+}
+
+test "a stripe with every flaw has room for them under its moment" {
+  set_time_limit(120s)
+  day = kitchen.cook(afternoon.parse(remembered.every_flaw), 9)
+  scene = day.scenes.first_where(one => one.event_count == 4) else panic("she lingers")
+  view = viewer.look(peeling(day, Piece { lowest: 0, highest: 1 }, scene, 100))
+  expect view.lines_between(1040, 1200).join(" ") == story.caption(day, 1).mark
+  expect view.misplaced_lines(Bounds { left: 52.0, top: 936.0, right: 788.0, bottom: 1076.0 }) == []
 }

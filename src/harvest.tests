@@ -75,3 +75,15 @@ fn expect_laid_out(day: Day) {
 test "each piece lies beside its own moments, and all the batter is there" {
   expect_laid_out(kitchen.cook(afternoon.parse(remembered.eventful), 1))
 }
+
+test "nothing overlaps or leaves the packet, however the moments are crowded" {
+  set_time_limit(120s)
+  long =
+    "wait She goes to the window to look at the weather, which is in the direction of the bus stop."
+  text = each(
+    "2:00 begin\n2:02 arrive\n" + "2:01 {long}\n2:01 wait Oh.\n".repeat(12),
+    remembered.all_stuck + "\n2:09 {long}".repeat(16),
+    remembered.every_flaw + "\n2:04 {long}".repeat(21),
+  )
+  expect_laid_out(kitchen.cook(afternoon.parse(text), 9))
+}

@@ -19,8 +19,9 @@ const seconds_between_drip_scenes = 40
 
 pub type Doing = pouring | tending | at_window | cooling
 
-// The kitchen at one second of the afternoon, when `event_count` events had happened.
-pub data Scene { time: Int, doing: Doing, steamer: Steamer, event_count: Int }
+// The kitchen at one second of the afternoon, when `event_count` events had happened. If
+// `is_event`, the last of them is happening now.
+pub data Scene { time: Int, doing: Doing, steamer: Steamer, event_count: Int, is_event: Bool }
 
 // Why a ladle was poured. One that's `ahead` is the first of a hurry's two.
 pub type Manner = patient | quiet | ahead | rushed
@@ -68,7 +69,7 @@ pub type Day {
 pub spec fn scenes_lead_to(scenes: [Scene], tin: Tin, time: Int) -> Bool {
   every at, scene in scenes {
     scene.time <= time and keeps_set_cells(scene.steamer.tin, tin) and every earlier in 0..at {
-      scenes[earlier].time < scene.time
+      (scenes[earlier].time < scene.time or (scene.is_event and scenes[earlier].time == scene.time))
         and keeps_set_cells(scenes[earlier].steamer.tin, scene.steamer.tin)
     }
   }
@@ -101,6 +102,8 @@ type Kitchen {
   pours: List<Pour> = [],
   events: List<Event> = [],
   scenes: List<Scene> = [],
+  // The places among my moments of the waits that joined a stripe only to save a ladle.
+  passed_over: List<Int> = [],
   diary: ProofOnly<Diary>,
 }
   claim @diary.end() == @time
@@ -121,10 +124,12 @@ fn Kitchen.seconds_since_pour(self) -> Int { @time - @pours[@pours.size - 1].tim
 
 fn Kitchen.seconds_since_scene(self) -> Int? { @time - try @scenes.last()?.time }
 
+fn Kitchen.scene(self, doing: Doing, is_event: Bool) -> Scene {
+  Scene { time: @time, doing, steamer: @steamer, event_count: @events.size, is_event }
+}
+
 fn Kitchen.keep_scene(edit self) {
-  if @seconds_since_scene() != 0 {
-    @scenes.push(Scene { time: @time, doing: @doing, steamer: @steamer, event_count: @events.size })
-  }
+  if @seconds_since_scene() != 0 { @scenes.push(@scene(@doing, false)) }
 }
 
 fn Kitchen.ladles_left(self) -> Int { stripe_count - @pours.size }
@@ -176,8 +181,9 @@ fn Kitchen.empty_ladle(edit self) {
 }
 
 fn Kitchen.record(edit self, cue: Cue, start: Int, ladles: Int) {
-  Cue { at, cause, words } = cue
+  Cue { at, cause, words, .. } = cue
   @events.push(Event { at, cause, words, start, time: @time, stripe: @pours.size - 1, ladles })
+  @scenes.push(@scene(@doing_now(), true))
 }
 
 // Ladles that the plan didn't expect to be spare are poured once my moments are over.
@@ -203,17 +209,24 @@ fn Kitchen.carry_on(edit self, coming: [Cue]) {
   @spend_second()
 }
 
-// Starts a stripe if she's free before the deadline, and returns how many ladles that took. Only
-// the steamer can tell when it will set, so this tries waiting, and takes the wait back if it was
-// no use.
-fn Kitchen.pour_when_free(edit self, deadline: Int) -> Int {
-  if not @is_free() {
-    var later = copy self
-    while not later.is_free() and later.time + 1 < deadline { later.spend_second() }
-    if later.is_free() { self = later }
+// Returns the kitchen as it will be when she's next free, if that's before the deadline. Only the
+// steamer can tell when it will set, so this waits in a copy.
+fn when_free(kitchen: Kitchen, deadline: Int) -> Kitchen? {
+  var later = kitchen
+  while not later.is_free() and later.time < deadline { later.spend_second() }
+  if later.time < deadline { later } else { none }
+}
+
+// Starts a stripe for the first of these moments if she can, and returns how many ladles that took.
+fn Kitchen.pour_when_free(edit self, coming: [Cue]) -> Int {
+  if @ladles_left() == 0 { return 0 }
+  later = when_free(self, coming[0].at + minute) else return 0
+  if not @pours.is_empty() and not plan.has_ladle(coming, @ladles_left()) {
+    @passed_over.push(@my_events().size)
+    return 0
   }
 
-  if not @is_free() or @time >= deadline { return 0 }
+  self = later
   @tip_ladle(:patient)
   1
 }
@@ -246,14 +259,13 @@ fn Kitchen.attend(edit self, coming: [Cue]) {
   cue = coming[0]
   while @time < cue.at { @carry_on(coming) }
 
-  (start, deadline) = (@time, cue.at + minute)
+  start = @time
   if cue.cause != :mine(:wait) { @leave_window() }
   var ladles = 0
   if cue.cause == :mine(:hurry) {
-    ladles = @hurry(deadline)
-  } else if cue.cause != :arrival
-      and (@pours.is_empty() or plan.has_ladle(coming, @ladles_left())) {
-    ladles = @pour_when_free(deadline)
+    ladles = @hurry(cue.at + minute)
+  } else if cue.cause != :arrival {
+    ladles = @pour_when_free(coming)
   }
 
   if cue.cause is :mine(:bump) {
@@ -268,9 +280,8 @@ fn Kitchen.attend(edit self, coming: [Cue]) {
 }
 
 // Runs the afternoon as far as my last moment.
-fn rehearse(day: Afternoon, take quiet_times: List<Int>, seed: Int) -> Kitchen {
-  var kitchen = Kitchen.new(day.beginning.at, quiet_times, seed)
-  cues = plan.cues(day)
+fn rehearse(cues: [Cue], take quiet_times: List<Int>, seed: Int) -> Kitchen {
+  var kitchen = Kitchen.new(cues[0].at, quiet_times, seed)
   for at in 0..cues.size { kitchen.attend(cues[at..]) }
   kitchen
 }
@@ -295,17 +306,38 @@ fn Kitchen.first_hindered(self, alone: [Int]) -> Int? {
   none
 }
 
+// Returns how many ladles each of my moments takes without her own stripes, and promises them. One
+// that was saved for a later moment, and then left over, goes to a wait if that costs no moment a
+// ladle.
+fn share_ladles(edit cues: List<Cue>, seed: Int) -> List<Int> {
+  first_try = rehearse(cues, [], seed)
+  var taken = first_try.ladles_taken()
+  for at in 0..cues.size { cues[at].is_promised = taken[at] > 0 }
+  for wait in first_try.passed_over {
+    if taken.sum() == stripe_count { break }
+    cues[wait].is_promised = true
+    taken[wait] = 1
+    if rehearse(cues, [], seed).ladles_taken() != taken {
+      cues[wait].is_promised = false
+      taken[wait] = 0
+    }
+  }
+
+  taken
+}
+
 // Fits her own stripes round my moments. The plan can only guess at that, since each stripe changes
 // how long the later ones take to set, so it's tried in the steamer until it works.
 fn arrange(day: Afternoon, seed: Int) -> Kitchen {
-  wanted = plan.cues(day).map(cue => plan.ladles_wanted(cue.cause))
-  roomy = rehearse(day, plan.quiet_times(plan.lulls_after(day, wanted)), seed)
+  var cues = plan.cues(day)
+  wanted = cues.map(cue => plan.ladles_wanted(cue.cause))
+  roomy = rehearse(cues, plan.quiet_times(plan.lulls_after(day, wanted)), seed)
   if roomy.ladles_taken() == wanted or roomy.ladles_taken().sum() == stripe_count { return roomy }
 
-  alone = rehearse(day, [], seed).ladles_taken()
+  alone = share_ladles(edit cues, seed)
   var lulls = plan.lulls_after(day, alone)
   loop {
-    kitchen = rehearse(day, plan.quiet_times(lulls), seed)
+    kitchen = rehearse(cues, plan.quiet_times(lulls), seed)
     hindered = kitchen.first_hindered(alone) else return kitchen
     plan.put_off(edit lulls, hindered)
   }

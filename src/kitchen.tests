@@ -46,7 +46,8 @@ test "the rules hold through any afternoon" (steps: Steps, seed: u8) {
 
   // What has set in one scene is still there in the next.
   for at in 1..day.scenes.size {
-    expect day.scenes[at].time > day.scenes[at - 1].time
+    gap = day.scenes[at].time - day.scenes[at - 1].time
+    expect gap > 0 or (gap == 0 and day.scenes[at].is_event)
     for x in 0..width {
       before = set_stripes(day.scenes[at - 1].steamer.tin, x)
       expect set_stripes(day.scenes[at].steamer.tin, x).first_items(before.size) == before
@@ -115,7 +116,7 @@ fn after_two(time: Int) -> Text { "{time / 60 - 14 * 60}:{(time % 60).zero_pad(2
 // When each of these lines happens after "2:00 begin", and to which stripe. The first sets at
 // 2:05:17.
 fn happenings(lines: Str) -> Text {
-  kitchen = rehearse(afternoon.parse("2:00 begin\n" + lines.replace(", ", "\n")), [], 1)
+  kitchen = rehearse(plan.cues(afternoon.parse("2:00 begin\n" + lines.replace(", ", "\n"))), [], 1)
   kitchen.events[1..].map(event => "{after_two(event.time)} No. {event.stripe + 1}").join(", ")
 }
 
@@ -135,7 +136,7 @@ test happenings {
 
 test "a wait that can't have a ladle joins the one that's poured ahead of a hurry" {
   text = "2:00 begin\n2:08 wait\n2:10 hurry\n" + "2:11 bump\n".repeat(6)
-  kitchen = rehearse(afternoon.parse(text), [], 1)
+  kitchen = rehearse(plan.cues(afternoon.parse(text)), [], 1)
   expect kitchen.pours.map(pour => after_two(pour.time)) == ["0:00", "6:30", "10:00"]
   expect kitchen.events[..3].map(event => event.stripe) == [0, 1, 2]
 }
@@ -150,10 +151,10 @@ test "her own stripes take the ladles that mine leave, and keep out of their way
   set_time_limit(120s)
   (lines, expected) = each(
     // A moment that joins a stripe leaves its ladle for the lull.
-    ("3:30 wait, 3:31 bump, 3:32 wait", "pqqqqqqpq"),
+    ("3:30 wait, 3:31 bump, 3:32 wait", "pqqqqqqqp"),
     ("3:30 bump, 3:31 wait", "pqqqqqqqp"),
-    // The wait needs two ladles in hand for the hurry, though that takes only one.
-    ("3:30 wait, 3:33 hurry", "pqqqqqprq"),
+    // Hers don't cost the wait its stripe, though they leave just one ladle for the hurry.
+    ("3:30 wait, 3:33 hurry", "pqqqqqqpr"),
     // On top of five of hers, the wait's stripe wouldn't have set in time for the bump.
     ("3:10 wait, 3:16 bump", "pqqqqppqq"),
   )
@@ -184,4 +185,22 @@ test "a child who finds the cake cool doesn't wait for a lingering to end" {
   set_time_limit(120s)
   day = cooked("{remembered.all_stuck}\n3:40 linger 90m\n3:45 arrive Mei.")
   expect day.harvest == Memory { at: clock.parse("3:45"), words: "Mei." }
+}
+
+test "a ladle that's saved and left over goes to a wait, unless that would cost another moment" {
+  set_time_limit(120s)
+  (lines, expected) = each(
+    ("2:10 wait", [1, 1, 1]),
+    // The first bump would find this one's stripe wet.
+    ("2:18 wait", [1, 0, 1]),
+  )
+  var cues = plan.cues(afternoon.parse("2:00 begin\n{lines}\n" + "2:20 bump\n".repeat(8)))
+  expect share_ladles(edit cues, 1)[..3] == expected
+}
+
+test "a saved ladle that a later wait takes isn't left over" {
+  set_time_limit(120s)
+  waits = "2:10 wait, 2:20 wait, 2:30 wait, 2:40 wait, 2:50 wait, 3:00 wait, 3:10 wait"
+  day = cooked("2:00 begin, {waits}, 3:20 bump, 3:21 bump, 3:35 wait".replace(", ", "\n"))
+  expect day.events[7..].map(event => event.ladles) == [0, 1, 0, 1]
 }

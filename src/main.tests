@@ -349,6 +349,20 @@ test "an early child calls her from the window, and a wait doesn't" with scenari
   with_tool(() => expect_ending(lines, captions))
 }
 
+test "a stripe that's knocked and then left has both flaws" with scenarios {
+  set_time_limit(120s)
+  lines = "3:45 wait Seven.\n4:00 bump The cat.\n4:01 linger 20m Rain."
+  captions = """
+     4:41 pm  A small hand comes over the edge of the table.
+     4:01 pm  Rain.
+     4:00 pm  The cat.
+              No. 9, green. Drips from the lid left 6 pits. Set on a slant, 5 mm higher on the right.
+     3:45 pm  Seven.
+              No. 8, white. Level, and not a mark on it.
+    """
+  with_tool(() => expect_ending(lines, captions))
+}
+
 test "it saves numbered frames, and clears only those left from a longer afternoon" with scenarios {
   set_time_limit(120s)
   old_frame = old_picture()

@@ -5,8 +5,9 @@ import ./tin { stripe_count }
 
 pub type Cause = mine(Act) | hers | arrival
 
-// Something that's to happen in the minute that starts at `at`.
-pub data Cue { at: Int, cause: Cause, words: Text }
+// Something that's to happen in the minute that starts at `at`. A wait that `is_promised` a ladle
+// is known to leave enough for the later moments.
+pub data Cue { at: Int, cause: Cause, words: Text, is_promised: Bool = false }
 
 // How long a stripe has been steaming when she's hurried into covering it.
 pub const hurried_seconds = 210
@@ -49,7 +50,7 @@ pub fn ladles_wanted(cause: Cause) -> Int {
 // Whether there's a ladle for the first of these moments. A wait leaves no mark, so it gives way to
 // the later moments that would.
 pub fn has_ladle(coming: [Cue], ladles_left: Int) -> Bool {
-  if coming[0].cause != :mine(:wait) { return ladles_left > 0 }
+  if coming[0].cause != :mine(:wait) or coming[0].is_promised { return ladles_left > 0 }
   marking = coming.filter(cue => cue.cause != :mine(:wait))
   ladles_left > marking.sum(cue => ladles_wanted(cue.cause))
 }

@@ -1,30 +1,30 @@
 // The little picture of the kitchen above the diagram: the clock, the window and who is where.
 import markup
+import unicode
 import ./clock { hour }
 import ./kitchen { Doing }
 import ./plan { Cause }
 
 pub type Pose = at_stove | ladling | startled | running | at_window | with_child
 
-pub fn pose_while(doing: Doing, cause: Cause?) -> Pose {
+// `cause` is that of an event which has only just happened.
+pub fn pose_while(doing: Doing, cause: Cause?, has_child: Bool) -> Pose {
   match (doing, cause) {
     (:pouring, _) => :ladling
-    (:at_window, _) | (:cooling, _) => :at_window
-    (:tending, some(:mine(:bump))) => :startled
-    (:tending, some(:mine(:hurry))) => :running
-    (:tending, _) => :at_stove
+    (:at_window, _) => :at_window
+    (_, some(:mine(:bump))) => :startled
+    (_, some(:mine(:hurry))) => :running
+    (_, some(:arrival)) => :with_child
+    (:cooling, none) => if has_child { :with_child } else { :at_window }
+    else => :at_stove
   }
 }
 
-// The pose that a moment is remembered by.
-pub fn pose_for(cause: Cause) -> Pose {
-  match cause {
-    :mine(:wait) | :hers => :ladling
-    :mine(:hurry) => :running
-    :mine(:linger(_)) => :at_window
-    :mine(:bump) => :startled
-    :arrival => :with_child
-  }
+pub fn brings_bus(cause: Cause?, words: Str) -> Bool {
+  cause is some(:mine(:hurry) | :arrival)
+    and unicode
+      .split_where(words, c => not unicode.is_letter(c) and not unicode.is_digit(c))
+      .any(word => word.equals_no_case_ascii("bus"))
 }
 
 // `facing` is 1 for right and -1 for left, and the angles are in degrees.
@@ -49,10 +49,10 @@ fn clock_hands(time: Int) -> Html {
     """
 }
 
-pub fn draw(time: Int, pose: Pose, has_bus: Bool) -> Html {
+pub fn draw(time: Int, pose: Pose, has_bus: Bool, has_child: Bool) -> Html {
   Stance { x, facing, lean, arm } = stance(pose)
   bus: Html = if has_bus { "<use href='#bus'/>" } else { "" }
-  child: Html = if pose == :with_child { "<use href='#child' x='524' y='346'/>" } else { "" }
+  child: Html = if has_child { "<use href='#child' x='524' y='346'/>" } else { "" }
   """
     <use href='#kitchen'/>{clock_hands(time)}{bus}<use href='#window-frame'/>{child}
     <g transform='translate({x} 346) scale({facing} 1) skewX({-lean})'>
@@ -64,3 +64,15 @@ test "the clock's hands tell the time" {
   hands = clock_hands(15 * hour + hour / 2).text()
   expect hands.contains("rotate(105)") and hands.contains("rotate(180)")
 }
+
+expect brings_bus(
+  each(Cause.arrival, Cause.mine(:hurry)),
+  each("bus", "A BUS.", "“Bus!”", "the bus's horn"),
+)
+
+expect not brings_bus(
+  Cause.arrival,
+  each("", "A taxi.", "Busy.", "minibus", "buses", "abusé", "busé", "bus9"),
+)
+
+expect not brings_bus(Cause.mine(each(:wait, :bump, :linger(1))), "A bus.")
