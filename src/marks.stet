@@ -117,7 +117,8 @@ pub fn find(cake: Tin, stripe: Stripe, traces: Traces) -> List<Mark> {
   claim (result[0] is :marbled(_, _))
     == (jumbled_columns(cake, stripe) + jumbled_columns(cake, stripe - 1) > 0)
   claim (result[result.size - 1] is :slanted(_))
-    == ((top(cake, stripe, width - 1) - top(cake, stripe, 0)).abs() >= 4)
+    == ((top(cake, stripe, width - 1) - top(cake, stripe, 0)).abs() >= 4
+      and (traces.was_tipped or jumbled_columns(cake, stripe) == 0))
 
   // The lid isn't blamed unless a drop fell on this very stripe.
   claim every mark in result { mark is not :pitted(_) or traces.was_dripped_on }
@@ -127,11 +128,16 @@ pub fn find(cake: Tin, stripe: Stripe, traces: Traces) -> List<Mark> {
 
   // A curl or a knock can leave hollows too, and then only those with a drop's dent in them count.
   heights = surface(cake, stripe)
-  is_disturbed = traces.was_tipped or marbled_span(cake, stripe) > 0
+  is_curled = marbled_span(cake, stripe) > 0
+  is_disturbed = traces.was_tipped or is_curled
   pits = count_pits(heights, x => not is_disturbed or traces.dents.any(dent => dent.x == x))
   if traces.was_dripped_on and pits > 0 { flaws.push(:pitted(pits)) }
+
+  // Curls that reach the walls leave the two ends uneven, though the stripe never lay on a slant.
   rise = heights[width - 1] - heights[0]
-  if rise.abs() >= least_slant { flaws.push(:slanted(rise)) }
+  if rise.abs() >= least_slant and (traces.was_tipped or not is_curled) {
+    flaws.push(:slanted(rise))
+  }
 
   if not flaws.is_empty() { return flaws }
   if not is_flat(heights) { return [:rippled] }

@@ -57,8 +57,9 @@ test "a slant is two millimeters or more, and rises to the right" {
 test "a stripe can have every kind of flaw, and only a dented hollow is a pit" {
   var cake = cake_with(x => 14 - x / 16 - if x % 40 is 10..=14 { 3 } else { 0 })
   cake.exchange(Place { x: 30, y: 2 }, Place { x: 30, y: 18 })
-  expect find(cake, 0, dented([11, 12, 30, 52])) == [:marbled(1, 1), :pitted(2), :slanted(-8)]
-  expect find(cake, 0, dented([30])) == [:marbled(1, 1), :slanted(-8)]
+  knocked = Traces { ..dented([11, 12, 30, 52]), was_tipped: true }
+  expect find(cake, 0, knocked) == [:marbled(1, 1), :pitted(2), :slanted(-8)]
+  expect find(cake, 0, dented([30])) == [:marbled(1, 1)]
 }
 
 test "a hollow isn't a pit if no drop fell, or if a knock may have made it" {

@@ -147,3 +147,11 @@ test "a stripe that's rushed, knocked and left has all four sentences" {
   starts = caption(day, 1).mark.split_text(". ").map(sentence => "{sentence.first_bytes(7)}")
   expect starts == ["Marbled", "Drips f", "Set on ", "The two"]
 }
+
+test "nine stripes that are stirred together are marbled, and neither pitted nor slanted" {
+  set_time_limit(120s)
+  day = kitchen.cook(afternoon.parse(remembered.all_stuck), 9)
+  for stripe in 0..9 {
+    expect marks.find(day.cake, stripe, day.traces[stripe])[..] is [:marbled(_, _)]
+  }
+}
