@@ -1,5 +1,7 @@
 // Grandmother's afternoon. She only chooses when to pour, whether to wipe the lid and how the tin
 // stands. What that does to the cake is up to the steamer.
+part day, rehearsal
+
 import ./afternoon { Afternoon, Memory }
 import ./clock { minute }
 import ./lid { wiping_seconds }
@@ -16,77 +18,6 @@ const knock = 11
 // The seconds after a ladle tips at which a scene is kept. The batter moves fastest at first.
 const scene_seconds = [6, 14, 22, 32, 44, 60, 130, 200, 270, 330, 390, 450, 540, 630]
 const seconds_between_drip_scenes = 40
-
-pub type Doing = pouring | tending | at_window | cooling
-
-// The kitchen at one second of the afternoon, when `event_count` events had happened. If
-// `is_event`, the last of them is happening now.
-pub data Scene { time: Int, doing: Doing, steamer: Steamer, event_count: Int, is_event: Bool }
-
-// Why a ladle was poured. One that's `ahead` is the first of a hurry's two.
-pub type Manner = patient | quiet | ahead | rushed
-
-// `onto` is the tin as it was when the ladle tipped.
-pub data Pour { time: Int, manner: Manner, onto: ProofOnly<Tin> }
-
-// A cue as it happened. Its turn came at `start`, and it happened at `time`, which is later if it
-// had to wait for the cake or the ladle. It belongs to `stripe`, and joined that if it took no
-// ladles.
-pub data Event {
-  at: Int,
-  cause: Cause,
-  words: Text,
-  start: Int,
-  time: Int,
-  stripe: Int,
-  ladles: Int,
-}
-
-// What she was doing in each second since she began.
-pub spec data Diary { began: Int, seconds: List<Doing> }
-
-spec fn Diary.end(self) -> Int { @began + @seconds.size }
-
-// All that happened. `cake` is the tin as the child finds it. Only `cook` can make one, so these
-// rules hold for whatever is drawn or told.
-pub type Day {
-  pub readonly pours: List<Pour>,
-  pub readonly events: List<Event>,
-  pub readonly scenes: List<Scene>,
-  // When the peeling starts. This is the arrival, unless that came early and is one of the events.
-  pub readonly harvest: Memory,
-  pub readonly cake: Tin,
-  pub readonly traces: List<Traces>,
-  diary: ProofOnly<Diary>,
-}
-  // The cake has set, and is one full ladle of each of nine stripes.
-  claim @pours.size == stripe_count and is_all_set(@cake)
-  claim every stripe in 0..stripe_count { amount(@cake, stripe) == ladleful }
-  claim scenes_lead_to(@scenes, @cake, @harvest.at)
-  claim pours_lead_to(@pours, @cake, @harvest.at)
-
-// The scenes are in order of time, and a cell that has set in one is the same ever after.
-pub spec fn scenes_lead_to(scenes: [Scene], tin: Tin, time: Int) -> Bool {
-  every at, scene in scenes {
-    scene.time <= time and keeps_set_cells(scene.steamer.tin, tin) and every earlier in 0..at {
-      (scenes[earlier].time < scene.time or (scene.is_event and scenes[earlier].time == scene.time))
-        and keeps_set_cells(scenes[earlier].steamer.tin, scene.steamer.tin)
-    }
-  }
-}
-
-// Each stripe was poured after the one before. It parts from the cake just where that had set by
-// then, which is everywhere unless she was rushed.
-pub spec fn pours_lead_to(pours: [Pour], tin: Tin, time: Int) -> Bool {
-  pours.size == tin.beds.size and every stripe, pour in pours {
-    pour.time <= time
-      and (stripe == 0 or pours[stripe - 1].time < pour.time)
-      and pour.onto.beds.size == stripe
-      and keeps_set_cells(pour.onto, tin)
-      and is_bed_of(tin.beds[stripe], pour.onto)
-      and (is_firm(tin.beds[stripe]) or pour.manner == :rushed)
-  }
-}
 
 type Kitchen {
   time: Int,
@@ -277,70 +208,6 @@ fn Kitchen.attend(edit self, coming: [Cue]) {
   }
 
   @record(cue, start, ladles)
-}
-
-// Runs the afternoon as far as my last moment.
-fn rehearse(cues: [Cue], take quiet_times: List<Int>, seed: Int) -> Kitchen {
-  var kitchen = Kitchen.new(cues[0].at, quiet_times, seed)
-  for at in 0..cues.size { kitchen.attend(cues[at..]) }
-  kitchen
-}
-
-fn Kitchen.my_events(self) -> List<Event> { @events.filter(event => event.cause != :hers) }
-
-fn Kitchen.ladles_taken(self) -> List<Int> { @my_events().map(event => event.ladles) }
-
-// Returns the first of my moments that her own stripes got in the way of. `alone` has the ladles
-// that each takes without them.
-fn Kitchen.first_hindered(self, alone: [Int]) -> Int? {
-  for at, event in @my_events() {
-    is_short = event.ladles < alone[at]
-    if event.cause == :mine(:hurry) {
-      covers_hers = event.ladles == 1 and @pours[event.stripe - 1].manner == :quiet
-      if covers_hers or (is_short and event.stripe == stripe_count - 1) { return at }
-    } else if is_short {
-      return at
-    }
-  }
-
-  none
-}
-
-// Returns how many ladles each of my moments takes without her own stripes, and promises them. One
-// that was saved for a later moment, and then left over, goes to a wait if that costs no moment a
-// ladle.
-fn share_ladles(edit cues: List<Cue>, seed: Int) -> List<Int> {
-  first_try = rehearse(cues, [], seed)
-  var taken = first_try.ladles_taken()
-  for at in 0..cues.size { cues[at].is_promised = taken[at] > 0 }
-  for wait in first_try.passed_over {
-    if taken.sum() == stripe_count { break }
-    cues[wait].is_promised = true
-    taken[wait] = 1
-    if rehearse(cues, [], seed).ladles_taken() != taken {
-      cues[wait].is_promised = false
-      taken[wait] = 0
-    }
-  }
-
-  taken
-}
-
-// Fits her own stripes round my moments. The plan can only guess at that, since each stripe changes
-// how long the later ones take to set, so it's tried in the steamer until it works.
-fn arrange(day: Afternoon, seed: Int) -> Kitchen {
-  var cues = plan.cues(day)
-  wanted = cues.map(cue => plan.ladles_wanted(cue.cause))
-  roomy = rehearse(cues, plan.quiet_times(plan.lulls_after(day, wanted)), seed)
-  if roomy.ladles_taken() == wanted or roomy.ladles_taken().sum() == stripe_count { return roomy }
-
-  alone = share_ladles(edit cues, seed)
-  var lulls = plan.lulls_after(day, alone)
-  loop {
-    kitchen = rehearse(cues, plan.quiet_times(lulls), seed)
-    hindered = kitchen.first_hindered(alone) else return kitchen
-    plan.put_off(edit lulls, hindered)
-  }
 }
 
 // Cooks on after my last moment until the peeling can start, and returns that time and its words.

@@ -1,0 +1,73 @@
+// The record of an afternoon in the kitchen, and the rules that it keeps.
+part of kitchen
+
+pub type Doing = pouring | tending | at_window | cooling
+
+// The kitchen at one second of the afternoon, when `event_count` events had happened. If
+// `is_event`, the last of them is happening now.
+pub data Scene { time: Int, doing: Doing, steamer: Steamer, event_count: Int, is_event: Bool }
+
+// Why a ladle was poured. One that's `ahead` is the first of a hurry's two.
+pub type Manner = patient | quiet | ahead | rushed
+
+// `onto` is the tin as it was when the ladle tipped.
+pub data Pour { time: Int, manner: Manner, onto: ProofOnly<Tin> }
+
+// A cue as it happened. Its turn came at `start`, and it happened at `time`, which is later if it
+// had to wait for the cake or the ladle. It belongs to `stripe`, and joined that if it took no
+// ladles.
+pub data Event {
+  at: Int,
+  cause: Cause,
+  words: Text,
+  start: Int,
+  time: Int,
+  stripe: Int,
+  ladles: Int,
+}
+
+// What she was doing in each second since she began.
+pub spec data Diary { began: Int, seconds: List<Doing> }
+
+spec fn Diary.end(self) -> Int { @began + @seconds.size }
+
+// All that happened. `cake` is the tin as the child finds it. Only `cook` can make one, so these
+// rules hold for whatever is drawn or told.
+pub type Day {
+  pub readonly pours: List<Pour>,
+  pub readonly events: List<Event>,
+  pub readonly scenes: List<Scene>,
+  // When the peeling starts. This is the arrival, unless that came early and is one of the events.
+  pub readonly harvest: Memory,
+  pub readonly cake: Tin,
+  pub readonly traces: List<Traces>,
+  diary: ProofOnly<Diary>,
+}
+  // The cake has set, and is one full ladle of each of nine stripes.
+  claim @pours.size == stripe_count and is_all_set(@cake)
+  claim every stripe in 0..stripe_count { amount(@cake, stripe) == ladleful }
+  claim scenes_lead_to(@scenes, @cake, @harvest.at)
+  claim pours_lead_to(@pours, @cake, @harvest.at)
+
+// The scenes are in order of time, and a cell that has set in one is the same ever after.
+pub spec fn scenes_lead_to(scenes: [Scene], tin: Tin, time: Int) -> Bool {
+  every at, scene in scenes {
+    scene.time <= time and keeps_set_cells(scene.steamer.tin, tin) and every earlier in 0..at {
+      (scenes[earlier].time < scene.time or (scene.is_event and scenes[earlier].time == scene.time))
+        and keeps_set_cells(scenes[earlier].steamer.tin, scene.steamer.tin)
+    }
+  }
+}
+
+// Each stripe was poured after the one before. It parts from the cake just where that had set by
+// then, which is everywhere unless she was rushed.
+pub spec fn pours_lead_to(pours: [Pour], tin: Tin, time: Int) -> Bool {
+  pours.size == tin.beds.size and every stripe, pour in pours {
+    pour.time <= time
+      and (stripe == 0 or pours[stripe - 1].time < pour.time)
+      and pour.onto.beds.size == stripe
+      and keeps_set_cells(pour.onto, tin)
+      and is_bed_of(tin.beds[stripe], pour.onto)
+      and (is_firm(tin.beds[stripe]) or pour.manner == :rushed)
+  }
+}
