@@ -19,6 +19,13 @@ pub data Afternoon {
   is_arrival_written: Bool,
 }
 
+pub spec fn is_in_order(day: Afternoon) -> Bool {
+  day.beginning.at <= day.arrival.at and every at, one in day.interruptions {
+    day.beginning.at <= one.at <= day.arrival.at
+      and (at == 0 or day.interruptions[at - 1].at <= one.at)
+  }
+}
+
 pub table Problem | message: Str {
   bad_time        | "start with a time, such as 2:40 or 11:30am"
   unclear_time    | "say whether this is am or pm, as in 9:30am"
@@ -162,6 +169,7 @@ pub fn parse(text: Str) -> Afternoon uses nothing {
   }
 
   claim if succeeds { result.interruptions.map(one => one.at).is_sorted() }
+  claim if succeeds { is_in_order(result) }
 
   lines = parse_lines(text)
   beginning = only(lines, :begin, usual_start(lines))

@@ -37,9 +37,56 @@ type Kitchen {
   passed_over: List<Int> = [],
   diary: ProofOnly<Diary>,
 }
-  claim @diary.end() == @time
+  claim @diary.end() == @time and @pours.size <= stripe_count
   claim scenes_lead_to(@scenes, @steamer.tin, @time)
   claim pours_lead_to(@pours, @steamer.tin, @time)
+  claim events_lead_to(@events, @pours, @time)
+  claim minds_each_ladle(@pours, @diary)
+  claim @steamer.seconds_to_pour
+    == if @pours.last() is some(pour) { max(pour.time + pour_seconds - @time, 0) } else { 0 }
+  claim every pour in @pours { pour.time + pour_seconds <= @time + @steamer.seconds_to_pour }
+  claim @back_at <= @time or not @steamer.is_pouring()
+  claim if @cool_at is some(time) {
+    @pours.size == stripe_count
+      and is_all_set(@steamer.tin)
+      and not @steamer.is_pouring()
+      and @pours[stripe_count - 1].time + pour_seconds <= time
+  }
+
+// No event has happened, and she has been at the window just until she was due back.
+spec fn only_cooked(before: Kitchen, after: Kitchen) -> Bool {
+  after.events == before.events
+    and after.back_at == before.back_at
+    and after.cool_at == before.cool_at
+    and after.diary.began == before.diary.began
+    and before.time <= after.time
+    and every at, doing in after.diary.seconds {
+      if at < before.diary.seconds.size {
+        doing == before.diary.seconds[at]
+      } else {
+        (doing == :at_window) == (after.diary.began + at < after.back_at)
+      }
+    }
+}
+
+// She has lingered as I wrote so far, and is due back when my lines say.
+spec fn follows_my_lines(kitchen: Kitchen) -> Bool {
+  lingers_as_written(kitchen.events, kitchen.diary) and every time: Int {
+    time < kitchen.time or is_lingering(kitchen.events, time) == (time < kitchen.back_at)
+  }
+}
+
+// A moment in the minute from `at` could still happen on time.
+spec fn is_in_time_for(kitchen: Kitchen, at: Int) -> Bool {
+  (every event in kitchen.events { event.at <= at })
+    and if kitchen.pours.last() is some(pour) {
+      is_on_time(kitchen.time, at, pour)
+    } else {
+      kitchen.time == at and kitchen.back_at <= at and is_all_set(kitchen.steamer.tin)
+    }
+}
+
+spec fn line_of(cue: Cue) -> Line { Line { at: cue.at, cause: cue.cause, words: cue.words } }
 
 fn Kitchen.new(time: Int, take quiet_times: List<Int>, seed: Int) -> Kitchen {
   Kitchen {
@@ -60,6 +107,8 @@ fn Kitchen.scene(self, doing: Doing, is_event: Bool) -> Scene {
 }
 
 fn Kitchen.keep_scene(edit self) {
+  claim identical(self, Kitchen { ..old self, scenes: @scenes })
+
   if @seconds_since_scene() != 0 { @scenes.push(@scene(@doing, false)) }
 }
 
@@ -88,6 +137,8 @@ fn Kitchen.is_worth_a_scene(self, was_free: Bool) -> Bool {
 }
 
 fn Kitchen.spend_second(edit self) {
+  claim only_cooked(old self, self) and identical(@pours, old @pours) and @time == old @time + 1
+
   (doing, was_free) = (@doing_now(), @is_free())
 
   // She wipes the lid as soon as she's back from the window, and then often enough to keep it dry.
@@ -103,15 +154,43 @@ fn Kitchen.spend_second(edit self) {
 }
 
 fn Kitchen.tip_ladle(edit self, manner: Manner) {
+  proved require not @steamer.is_pouring() and @back_at <= @time and @pours.size < stripe_count
+  proved require manner == :rushed or is_all_set(@steamer.tin)
+  claim only_cooked(old self, self) and @time == old @time
+  claim @pours.size == (old @pours).size + 1 and @pours[@pours.size - 1].time == @time
+
   @pours.push(Pour { time: @time, manner, onto: proof_only(@steamer.tin) })
   @steamer.tip_ladle()
 }
 
 fn Kitchen.empty_ladle(edit self) {
-  while @steamer.is_pouring() { @spend_second() }
+  claim only_cooked(old self, self) and identical(@pours, old @pours)
+  claim @time == old @time + (old @steamer).seconds_to_pour
+
+  while @steamer.is_pouring() {
+    invariant only_cooked(old self, self) and identical(@pours, old @pours)
+    invariant @time + @steamer.seconds_to_pour == old @time + (old @steamer).seconds_to_pour
+
+    @spend_second()
+  }
 }
 
 fn Kitchen.record(edit self, cue: Cue, start: Int, ladles: Int) {
+  proved require @pours.size > 0 and is_in_time_for(self, cue.at) and cue.at <= start <= @time
+  proved require every event in @events { event.time <= start }
+  claim identical(self, Kitchen { ..old self, events: @events, scenes: @scenes })
+  claim lines_told(@events)
+    == lines_told(old @events) + if cue.cause == :hers { [] } else { [line_of(cue)] }
+  claim is_in_time_for(self, cue.at)
+  claim every time: Int {
+    is_lingering(@events, time)
+      == if cue.cause is :mine(:linger(minutes)) and @time <= time {
+        time < @time + 60 * minutes
+      } else {
+        is_lingering(old @events, time) and (time < start or cue.cause is :mine(:wait) | :hers)
+      }
+  }
+
   Cue { at, cause, words, .. } = cue
   @events.push(Event { at, cause, words, start, time: @time, stripe: @pours.size - 1, ladles })
   @scenes.push(@scene(@doing_now(), true))
@@ -125,6 +204,11 @@ fn Kitchen.is_quiet_stripe_due(self, coming: [Cue]) -> Bool {
 
 // Spends a second in which none of my moments happens.
 fn Kitchen.carry_on(edit self, coming: [Cue]) {
+  proved require follows_my_lines(self)
+  claim follows_my_lines(self) and lines_told(@events) == lines_told(old @events)
+  claim @time == old @time + 1 and @back_at == old @back_at and @pours.size >= (old @pours).size
+  claim old @cool_at is none or @cool_at == old @cool_at
+
   if @is_free() and @cool_at is none {
     if @ladles_left() == 0 {
       @steamer.turn_off()
@@ -143,13 +227,31 @@ fn Kitchen.carry_on(edit self, coming: [Cue]) {
 // Returns the kitchen as it will be when she's next free, if that's before the deadline. Only the
 // steamer can tell when it will set, so this waits in a copy.
 fn when_free(kitchen: Kitchen, deadline: Int) -> Kitchen? {
+  claim if result is some(later) {
+    only_cooked(kitchen, later)
+      and identical(later.pours, kitchen.pours)
+      and later.is_free()
+      and later.time < deadline
+  }
+
+  claim if kitchen.is_free() and kitchen.time < deadline { result is not none }
+
   var later = kitchen
-  while not later.is_free() and later.time < deadline { later.spend_second() }
+  while not later.is_free() and later.time < deadline {
+    invariant only_cooked(kitchen, later) and identical(later.pours, kitchen.pours)
+    invariant not kitchen.is_free() or identical(later, kitchen)
+
+    later.spend_second()
+  }
+
   if later.time < deadline { later } else { none }
 }
 
 // Starts a stripe for the first of these moments if she can, and returns how many ladles that took.
 fn Kitchen.pour_when_free(edit self, coming: [Cue]) -> Int {
+  proved require coming.size > 0 and is_in_time_for(self, coming[0].at)
+  claim only_cooked(old self, self) and is_in_time_for(self, coming[0].at) and @pours.size > 0
+
   if @ladles_left() == 0 { return 0 }
   later = when_free(self, coming[0].at + minute) else return 0
   if not @pours.is_empty() and not plan.has_ladle(coming, @ladles_left()) {
@@ -169,6 +271,9 @@ fn Kitchen.can_rush(self, deadline: Int) -> Bool {
 
 // Returns how many ladles the hurry took, counting one that she poured ahead of it.
 fn Kitchen.hurry(edit self, deadline: Int) -> Int {
+  proved require is_in_time_for(self, deadline - minute) and @back_at <= @time
+  claim only_cooked(old self, self) and is_in_time_for(self, deadline - minute) and @pours.size > 0
+
   if @is_free() and @ladles_left() >= 2 and @time + pour_seconds < deadline { @tip_ladle(:ahead) }
   if not @can_rush(deadline) { return 0 }
 
@@ -179,17 +284,37 @@ fn Kitchen.hurry(edit self, deadline: Int) -> Int {
 }
 
 fn Kitchen.leave_window(edit self) {
+  claim identical(self, Kitchen { ..old self, scenes: @scenes, back_at: min(old @back_at, @time) })
+
   if @time < @back_at {
     @keep_scene()
     @back_at = @time
   }
 }
 
+fn Kitchen.carry_on_until_due(edit self, coming: [Cue]) {
+  proved require coming.size > 0 and is_in_time_for(self, coming[0].at) and follows_my_lines(self)
+  claim is_in_time_for(self, coming[0].at) and follows_my_lines(self) and @time >= coming[0].at
+  claim lines_told(@events) == lines_told(old @events) and @pours.size >= (old @pours).size
+
+  while @time < coming[0].at {
+    invariant is_in_time_for(self, coming[0].at) and follows_my_lines(self)
+    invariant lines_told(@events) == lines_told(old @events) and @pours.size >= (old @pours).size
+
+    @carry_on(coming)
+  }
+}
+
 // Lets the first of these moments happen.
 fn Kitchen.attend(edit self, coming: [Cue]) {
-  cue = coming[0]
-  while @time < cue.at { @carry_on(coming) }
+  proved require coming.size > 0 and is_in_time_for(self, coming[0].at) and follows_my_lines(self)
+  proved require @time >= coming[0].at and (@pours.size > 0 or coming[0].cause != :arrival)
+  proved require coming[0].cause != :hers
+  claim is_in_time_for(self, coming[0].at) and follows_my_lines(self) and @pours.size > 0
+  claim lines_told(@events) == lines_told(old @events) + [line_of(coming[0])]
+  claim @cool_at == old @cool_at and @time >= old @time
 
+  cue = coming[0]
   start = @time
   if cue.cause != :mine(:wait) { @leave_window() }
   var ladles = 0
@@ -210,25 +335,67 @@ fn Kitchen.attend(edit self, coming: [Cue]) {
   @record(cue, start, ladles)
 }
 
-// Cooks on after my last moment until the peeling can start, and returns that time and its words.
-fn Kitchen.finish(edit self, day: Afternoon) -> Memory {
+// Cooks on after my last moment, until the child comes or there's nothing left to do.
+fn Kitchen.wait_for_child(edit self, day: Afternoon) {
+  proved require follows_my_lines(self) and is_in_time_for(self, day.arrival.at) and @pours.size > 0
+  claim follows_my_lines(self)
+    and lines_told(@events) == lines_told(old @events)
+    and @pours.size > 0
+  claim not day.is_arrival_written or is_in_time_for(self, day.arrival.at)
+  claim (@is_cool() and @is_free()) or (day.is_arrival_written and @time >= day.arrival.at)
+
   while not (@is_cool() and @is_free()) {
+    invariant follows_my_lines(self)
+      and lines_told(@events) == lines_told(old @events)
+      and @pours.size > 0
+    invariant not day.is_arrival_written or is_in_time_for(self, day.arrival.at)
+
     if day.is_arrival_written and @time >= day.arrival.at { break }
     @carry_on([])
   }
+}
 
-  is_cool_in_time = @cool_at is some(time) and time < day.arrival.at + minute
-  is_early = day.is_arrival_written and not is_cool_in_time
-  if is_early { @attend([plan.arrival_cue(day)]) }
-  while not @is_cool() { @carry_on([]) }
+fn Kitchen.wait_for_cake(edit self) {
+  proved require follows_my_lines(self)
+  claim follows_my_lines(self) and lines_told(@events) == lines_told(old @events) and @is_cool()
+  claim @time >= old @time and @back_at == old @back_at
+  claim if old @cool_at is some(time) { @time == max(old @time, time) }
 
-  words = if is_early { "The cake is cool at last." } else { day.arrival.words }
-  Memory { at: max(day.arrival.at, @time), words }
+  while not @is_cool() {
+    invariant follows_my_lines(self) and lines_told(@events) == lines_told(old @events)
+    invariant @time >= old @time and @back_at == old @back_at
+    invariant if old @cool_at is some(time) { @cool_at == time and @time <= max(old @time, time) }
+
+    @carry_on([])
+  }
 }
 
 pub fn cook(day: Afternoon, seed: Int) -> Day uses nothing {
+  proved require afternoon.is_in_order(day)
+
+  // Each of my lines is an event just once, in order, with its time and its words. The arrival is
+  // the last of them, unless the peeling starts with it.
+  spec arrival = Line { at: day.arrival.at, cause: :arrival, words: day.arrival.words }
+  claim (lines_told(result.events) == lines_written(day) + [arrival]
+      and day.is_arrival_written
+      and result.harvest.words == "The cake is cool at last.")
+    or (lines_told(result.events) == lines_written(day)
+      and result.harvest.words == arrival.words
+      and (result.harvest.at < arrival.at + 60 or not day.is_arrival_written))
+  claim result.harvest.at >= arrival.at
+
+  // A child that I didn't write down doesn't call her from the window.
+  claim day.is_arrival_written or not is_lingering(result.events, result.harvest.at)
+
   var kitchen = arrange(day, seed)
-  harvest = kitchen.finish(day)
+  kitchen.wait_for_child(day)
+  is_cool_in_time = kitchen.cool_at is some(time) and time < day.arrival.at + minute
+  is_early = day.is_arrival_written and not is_cool_in_time
+  if is_early { kitchen.attend([plan.arrival_cue(day)]) }
+  kitchen.wait_for_cake()
+
+  words = if is_early { "The cake is cool at last." } else { day.arrival.words }
+  harvest = Memory { at: max(day.arrival.at, kitchen.time), words }
   Day {
     pours: kitchen.pours,
     events: kitchen.events,

@@ -38,6 +38,18 @@ pub fn caption(day: Day, stripe: Stripe) -> Caption {
   Caption { stripe, events, mark }
 }
 
+proof fn lowest_come_first(events: [Event], stripe: Int) {
+  require every at, event in events {
+    every earlier in 0..at { events[earlier].stripe <= event.stripe }
+  }
+
+  claim events.filter(event => event.stripe >= stripe)
+    == events.filter(event => event.stripe == stripe)
+      + events.filter(event => event.stripe >= stripe + 1)
+
+  if events.size > 0 { lowest_come_first(events[..events.size - 1], stripe) }
+}
+
 // Returns the captions in the order that the hand comes to their stripes.
 pub fn captions(day: Day) -> List<Caption> {
   // There's one for each stripe, from the top down, and between them they run the day backward.
@@ -46,7 +58,16 @@ pub fn captions(day: Day) -> List<Caption> {
   claim result.flat_map(one => one.events) == day.events.reversed()
 
   var all = List<Caption>()
-  for stripe in reverse 0..stripe_count { all.push(caption(day, stripe)) }
+  for stripe in reverse 0..stripe_count {
+    invariant all.size == stripe_count - stripe
+    invariant every at, one in all { one == caption(day, stripe_count - 1 - at) }
+    invariant all.flat_map(one => one.events)
+      == day.events.filter(event => event.stripe >= stripe).reversed()
+
+    proof lowest_come_first(day.events, stripe)
+    all.push(caption(day, stripe))
+  }
+
   all
 }
 
