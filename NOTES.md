@@ -67,7 +67,10 @@
   appear while she's pouring.
 - The child is in the kitchen from the arrival on. A bus is drawn only for a hurry or an arrival with
   the whole word "bus", in any capitals.
-- A lifted piece shows each of its moments once, latest first. The last picture lists them all.
+- The two pictures of the cake cooling show her by the window, unless the child has come. That isn't a
+  lingering.
+- A lifted piece shows each of its moments once, latest first. The last picture lists them all, under
+  the first printed line.
 - Stripes that are stuck anywhere lift together, and gape wherever the lower one had set.
 - A piece that's bending out of a pit may pass in front of the rim. One that's free hangs clear of
   the cake, flaps and all. The hand holds it by its right-hand tip.
