@@ -167,12 +167,7 @@ fn Kitchen.empty_ladle(edit self) {
   claim only_cooked(old self, self) and identical(@pours, old @pours)
   claim @time == old @time + (old @steamer).seconds_to_pour
 
-  while @steamer.is_pouring() {
-    invariant only_cooked(old self, self) and identical(@pours, old @pours)
-    invariant @time + @steamer.seconds_to_pour == old @time + (old @steamer).seconds_to_pour
-
-    @spend_second()
-  }
+  while @steamer.is_pouring() { @spend_second() }
 }
 
 fn Kitchen.record(edit self, cue: Cue, start: Int, ladles: Int) {
@@ -238,7 +233,6 @@ fn when_free(kitchen: Kitchen, deadline: Int) -> Kitchen? {
 
   var later = kitchen
   while not later.is_free() and later.time < deadline {
-    invariant only_cooked(kitchen, later) and identical(later.pours, kitchen.pours)
     invariant not kitchen.is_free() or identical(later, kitchen)
 
     later.spend_second()
@@ -297,12 +291,7 @@ fn Kitchen.carry_on_until_due(edit self, coming: [Cue]) {
   claim is_in_time_for(self, coming[0].at) and follows_my_lines(self) and @time >= coming[0].at
   claim lines_told(@events) == lines_told(old @events) and @pours.size >= (old @pours).size
 
-  while @time < coming[0].at {
-    invariant is_in_time_for(self, coming[0].at) and follows_my_lines(self)
-    invariant lines_told(@events) == lines_told(old @events) and @pours.size >= (old @pours).size
-
-    @carry_on(coming)
-  }
+  while @time < coming[0].at { @carry_on(coming) }
 }
 
 // Lets the first of these moments happen.
@@ -345,11 +334,6 @@ fn Kitchen.wait_for_child(edit self, day: Afternoon) {
   claim (@is_cool() and @is_free()) or (day.is_arrival_written and @time >= day.arrival.at)
 
   while not (@is_cool() and @is_free()) {
-    invariant follows_my_lines(self)
-      and lines_told(@events) == lines_told(old @events)
-      and @pours.size > 0
-    invariant not day.is_arrival_written or is_in_time_for(self, day.arrival.at)
-
     if day.is_arrival_written and @time >= day.arrival.at { break }
     @carry_on([])
   }
@@ -362,8 +346,6 @@ fn Kitchen.wait_for_cake(edit self) {
   claim if old @cool_at is some(time) { @time == max(old @time, time) }
 
   while not @is_cool() {
-    invariant follows_my_lines(self) and lines_told(@events) == lines_told(old @events)
-    invariant @time >= old @time and @back_at == old @back_at
     invariant if old @cool_at is some(time) { @cool_at == time and @time <= max(old @time, time) }
 
     @carry_on([])

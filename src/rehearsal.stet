@@ -24,7 +24,6 @@ fn rehearse(cues: [Cue], take quiet_times: List<Int>, seed: Int) -> Kitchen {
 
   var kitchen = Kitchen.new(cues[0].at, quiet_times, seed)
   for at in 0..cues.size {
-    invariant lines_told(kitchen.events) == lines_of(cues[..at]) and follows_my_lines(kitchen)
     invariant is_in_time_for(kitchen, cues[max(at - 1, 0)].at)
       and (at == 0 or kitchen.pours.size > 0)
 
