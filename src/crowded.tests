@@ -64,7 +64,7 @@ fn expect_stripes_by_the_rules(day: Day, lines: [Interruption], seed: Int) {
   began = day.pours[0].time
   mine = day.events.filter(event => event.cause is :mine(_))
   var past = Past { began, had_set: replay(day, seed), last_pour: began }
-  var has_taken_kept = false
+  var has_spared_one = false
   for at, line in lines {
     (before, event) = (mine[at], mine[at + 1])
     (soonest, deadline) = (max(line.at, before.time), line.at + 60)
@@ -73,6 +73,8 @@ fn expect_stripes_by_the_rules(day: Day, lines: [Interruption], seed: Int) {
     past.last_pour = day.pours[used - 1].time
     if line.act != :wait { past.back_at = min(past.back_at, soonest) }
 
+    // No moment may go short once she has spared a ladle for herself.
+    has_spared_one = has_spared_one or day.pours[..used].any(pour => pour.manner == :quiet)
     var expected = List<Int>()
     if line.act != :hurry {
       kept = if line.act == :wait { lines[at..].sum(later => reserved(later.act)) } else { 0 }
@@ -81,19 +83,19 @@ fn expect_stripes_by_the_rules(day: Day, lines: [Interruption], seed: Int) {
         // short.
         takes_kept = line.act == :wait and used + kept >= 9 and event.ladles == 1
         if used + kept < 9 or takes_kept { expected = [time] }
-        expect line.act == :wait or used < 9 or not has_taken_kept
-        has_taken_kept = has_taken_kept or takes_kept
+        expect line.act == :wait or used < 9 or not has_spared_one
+        has_spared_one = has_spared_one or takes_kept
       }
     } else if used == 8 or (used < 8 and past.is_wet(soonest) and event.ladles < 2) {
       expected = [max(soonest, past.last_pour + 24)].filter(time => time < deadline)
       expect day.pours[used - 1].manner != :quiet
-      expect past.is_wet(soonest) or not has_taken_kept
+      expect past.is_wet(soonest) or not has_spared_one
     } else if used < 8 {
       first = first_second(line.at - 210, soonest + 1, time => past.is_free(time))
         else panic("she poured two ladles on a wet stripe")
       expected = [first, max(soonest, first + 24)]
     } else {
-      expect past.last_pour + 24 >= deadline or not has_taken_kept
+      expect past.last_pour + 24 >= deadline or not has_spared_one
     }
 
     expect poured == expected
@@ -152,4 +154,24 @@ test "24 moments of every kind are kept as I wrote them" {
   stride = each(1, 7)
   crowd = List.filled_by(24, at => (Trouble.all[at * stride % 5], Gap(at * stride % gaps.size)))
   expect_kept(text_of(crowd, 0), 9)
+}
+
+test "a ladle isn't spare if taking it leaves her free for a later moment, with none to pour" {
+  set_time_limit(240s)
+  crowd: List<(Trouble, Gap)> = [
+    (:linger, 7),
+    (:linger, 6),
+    (:linger, 1),
+    (:linger, 8),
+    (:hurry, 7),
+    (:linger, 7),
+    (:linger, 5),
+    (:wait, 5),
+    (:bump, 10),
+    (:linger, 5),
+    (:wait, 6),
+    (:wait, 7),
+    (:glance, 11),
+  ]
+  expect_kept(text_of(crowd, none), 200)
 }

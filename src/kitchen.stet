@@ -33,8 +33,8 @@ type Kitchen {
   pours: List<Pour> = [],
   events: List<Event> = [],
   scenes: List<Scene> = [],
-  // The places among my moments of the waits that joined a stripe only to save a ladle.
-  passed_over: List<Int> = [],
+  // The places among my moments of those that she was free to pour for, but had too few ladles.
+  went_short: List<Int> = [],
   diary: ProofOnly<Diary>,
 }
   claim @diary.end() == @time and @pours.size <= stripe_count
@@ -246,10 +246,9 @@ fn Kitchen.pour_when_free(edit self, coming: [Cue]) -> Int {
   proved require coming.size > 0 and is_in_time_for(self, coming[0].at)
   claim only_cooked(old self, self) and is_in_time_for(self, coming[0].at) and @pours.size > 0
 
-  if @ladles_left() == 0 { return 0 }
   later = when_free(self, coming[0].at + minute) else return 0
   if not @pours.is_empty() and not plan.has_ladle(coming, @ladles_left()) {
-    @passed_over.push(@my_events().size)
+    @went_short.push(@my_events().size)
     return 0
   }
 
@@ -258,18 +257,19 @@ fn Kitchen.pour_when_free(edit self, coming: [Cue]) -> Int {
   1
 }
 
-// Whether she could tip a ladle before the deadline, on wet batter if need be.
-fn Kitchen.can_rush(self, deadline: Int) -> Bool {
-  @ladles_left() > 0 and @time + @steamer.seconds_to_pour < deadline
-}
-
 // Returns how many ladles the hurry took, counting one that she poured ahead of it.
 fn Kitchen.hurry(edit self, deadline: Int) -> Int {
   proved require is_in_time_for(self, deadline - minute) and @back_at <= @time
   claim only_cooked(old self, self) and is_in_time_for(self, deadline - minute) and @pours.size > 0
 
-  if @is_free() and @ladles_left() >= 2 and @time + pour_seconds < deadline { @tip_ladle(:ahead) }
-  if not @can_rush(deadline) { return 0 }
+  if @time + @steamer.seconds_to_pour >= deadline { return 0 }
+  needed = if @is_free() and @time + pour_seconds < deadline { 2 } else { 1 }
+  if @ladles_left() < needed {
+    @went_short.push(@my_events().size)
+    if @ladles_left() == 0 { return 0 }
+  } else if needed == 2 {
+    @tip_ladle(:ahead)
+  }
 
   ladles = if @pours.last()?.manner == :ahead { 2 } else { 1 }
   @empty_ladle()

@@ -195,7 +195,7 @@ test "a ladle that's saved and left over goes to a wait, unless that would cost 
     ("2:18 wait", [1, 0, 1]),
   )
   var cues = plan.cues(afternoon.parse("2:00 begin\n{lines}\n" + "2:20 bump\n".repeat(8)))
-  expect share_ladles(edit cues, 1)[..3] == expected
+  expect share_ladles(edit cues, 1).ladles_taken()[..3] == expected
 }
 
 test "a saved ladle that a later wait takes isn't left over" {

@@ -38,15 +38,15 @@ fn Kitchen.my_events(self) -> List<Event> { @events.filter(event => event.cause 
 
 fn Kitchen.ladles_taken(self) -> List<Int> { @my_events().map(event => event.ladles) }
 
-// Returns the first of my moments that her own stripes got in the way of. `alone` has the ladles
-// that each takes without them.
-fn Kitchen.first_hindered(self, alone: [Int]) -> Int? {
+// Returns the first of my moments that her own stripes got in the way of. `alone` is the same
+// afternoon without them.
+fn Kitchen.first_hindered(self, alone: Kitchen) -> Int? {
+  taken_alone = alone.ladles_taken()
   for at, event in @my_events() {
-    is_short = event.ladles < alone[at]
+    if @went_short.has(at) and not alone.went_short.has(at) { return at }
     if event.cause == :mine(:hurry) {
-      covers_hers = event.ladles == 1 and @pours[event.stripe - 1].manner == :quiet
-      if covers_hers or (is_short and event.stripe == stripe_count - 1) { return at }
-    } else if is_short {
+      if event.ladles == 1 and @pours[event.stripe - 1].manner == :quiet { return at }
+    } else if event.ladles < taken_alone[at] {
       return at
     }
   }
@@ -54,27 +54,28 @@ fn Kitchen.first_hindered(self, alone: [Int]) -> Int? {
   none
 }
 
-// Returns how many ladles each of my moments takes without her own stripes, and promises them. One
-// that was saved for a later moment, and then left over, goes to a wait if that costs no moment a
-// ladle.
-fn share_ladles(edit cues: List<Cue>, seed: Int) -> List<Int> {
+// Runs my moments without her own stripes, and promises them the ladles that they take. One that
+// was saved for a later moment, and then left over, goes to a wait if that costs no moment a ladle.
+fn share_ladles(edit cues: List<Cue>, seed: Int) -> Kitchen {
   proved require are_mine_in_order(lines_of(cues))
-  claim lines_of(cues) == lines_of(old cues)
+  claim lines_of(cues) == lines_of(old cues) and has_lived(result, lines_of(cues))
 
-  first_try = rehearse(cues, [], seed)
-  var taken = first_try.ladles_taken()
-  for at in 0..cues.size { cues[at].is_promised = taken[at] > 0 }
-  for wait in first_try.passed_over {
-    if taken.sum() == stripe_count { break }
-    cues[wait].is_promised = true
-    taken[wait] = 1
-    if rehearse(cues, [], seed).ladles_taken() != taken {
-      cues[wait].is_promised = false
-      taken[wait] = 0
+  var best = rehearse(cues, [], seed)
+  for at, taken in best.ladles_taken() { cues[at].is_promised = taken > 0 }
+  for at in 0..cues.size {
+    var hoped = best.ladles_taken()
+    if hoped.sum() == stripe_count or not best.went_short.has(at) { continue }
+    hoped[at] = 1
+    cues[at].is_promised = true
+    trial = rehearse(cues, [], seed)
+    if trial.ladles_taken() == hoped and trial.first_hindered(best) is none {
+      best = trial
+    } else {
+      cues[at].is_promised = false
     }
   }
 
-  taken
+  best
 }
 
 // Fits her own stripes round my moments. The plan can only guess at that, since each stripe changes
@@ -89,7 +90,9 @@ fn arrange(day: Afternoon, seed: Int) -> Kitchen {
   if roomy.ladles_taken() == wanted or roomy.ladles_taken().sum() == stripe_count { return roomy }
 
   alone = share_ladles(edit cues, seed)
-  var lulls = plan.lulls_after(day, alone)
+  if alone.ladles_left() == 0 { return alone }
+
+  var lulls = plan.lulls_after(day, alone.ladles_taken())
   loop {
     kitchen = rehearse(cues, plan.quiet_times(lulls), seed)
     hindered = kitchen.first_hindered(alone) else return kitchen

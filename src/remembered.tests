@@ -14,14 +14,14 @@ pub data Step { trouble: Trouble, gap: Gap }
 pub type Gap = Int where 0 <= it <= 45
 pub type Steps = List<Step> where it.sum(step => step.trouble.stripes) <= 8
 
-// With this many more minutes in each gap, there's room for every moment.
+// With at least this many minutes in each gap, there's room for every moment.
 pub const room = 20
 
 // The afternoon begins at 1:00, and each moment's words are "moment" and its position.
-pub fn text(steps: [Step], extra_minutes: Int = 0) -> Text {
+pub fn text(steps: [Step], least_gap: Int = 0) -> Text {
   var lines = "1:00 begin first\n", time = 13 * clock.hour
   for at, step in steps {
-    time += (step.gap + extra_minutes) * clock.minute
+    time += max(step.gap, least_gap) * clock.minute
     lines.add("{clock.show(time)} {step.trouble.act} moment {at}\n")
   }
 
