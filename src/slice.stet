@@ -50,10 +50,13 @@ fn curl_of(piece: Piece, percent: Int) -> Curl {
   clearance = if percent == 100 { free_clearance } else { 0 }
   headroom = min(ceiling - (piece.highest + 1) * ladle_depth, most_lift) - clearance
   lift = F64(headroom) * (0.25 + F64(percent) / 133.0)
+
+  // A thick piece would fold over itself if it were bent any more tightly.
+  least_radius = (piece.highest + 1 - piece.lowest) * ladle_depth * 3 / 2
   Curl {
     hinge: width - length,
     base: piece.lowest * ladle_depth,
-    curvature: 2.0 * lift / F64(length * length),
+    curvature: min(2.0 * lift / F64(length * length), 1.0 / F64(least_radius)),
     clearance,
   }
 }

@@ -34,6 +34,19 @@ test "a curl neither stretches nor tears a piece" {
   }
 }
 
+test "a piece of any thickness bends without folding over itself" {
+  lowest = each(0..9)
+  for highest in lowest..9 {
+    for percent in [25, 60, 100] {
+      curl = curl_of(Piece { lowest, highest }, percent)
+
+      // A slant can raise the top by 3 mm.
+      top = F64((highest + 1) * ladle_depth + 6)
+      for x in 0..width { expect curl.place(x, top).0 < curl.place(x + 1, top).0 }
+    }
+  }
+}
+
 fn eventful_cake() -> Tin { kitchen.cook(afternoon.parse(remembered.eventful), 1).cake }
 
 // The places that hold batter of some stripes. This goes by each cell's own stripe, where the
@@ -164,6 +177,14 @@ test "the hand holds a wedge of any shape" (thin_end: Thickness, is_thin_on_righ
   cake = cake_topped_with(x => max(left + (right - left) * x / width, 0))
   for percent in [25, 60, 100] {
     expect is_held(cake, Piece { lowest: 1, highest: 1 }, percent)
+  }
+}
+
+test "the hand holds nine stripes that are stuck together" {
+  set_time_limit(120s)
+  cake = kitchen.cook(afternoon.parse(remembered.all_stuck), 9).cake
+  for percent in [25, 60, 100] {
+    expect is_held(cake, Piece { lowest: 0, highest: 8 }, percent)
   }
 }
 
