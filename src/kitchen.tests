@@ -195,7 +195,8 @@ test "a ladle that's saved and left over goes to a wait, unless that would cost 
     ("2:18 wait", [1, 0, 1]),
   )
   var cues = plan.cues(afternoon.parse("2:00 begin\n{lines}\n" + "2:20 bump\n".repeat(8)))
-  expect share_ladles(edit cues, 1).ladles_taken()[..3] == expected
+  alone = rehearse(cues, [], 1)
+  expect share_ladles(edit cues, alone, 1).ladles_taken()[..3] == expected
 }
 
 test "a saved ladle that a later wait takes isn't left over" {

@@ -17,6 +17,15 @@ spec fn has_lived(kitchen: Kitchen, lines: [Line]) -> Bool {
     and is_in_time_for(kitchen, last.at)
 }
 
+// The moments before `next` have happened, and no others of mine.
+spec fn has_reached(kitchen: Kitchen, cues: [Cue], next: Int) -> Bool {
+  lines_told(kitchen.events) == lines_of(cues)[..next]
+    and follows_my_lines(kitchen)
+    and (next == 0 or kitchen.pours.size > 0)
+    and (is_in_time_for(kitchen, cues[max(next - 1, 0)].at)
+      or (next < cues.size and is_in_time_for(kitchen, cues[next].at)))
+}
+
 // Runs the afternoon as far as my last moment.
 fn rehearse(cues: [Cue], take quiet_times: List<Int>, seed: Int) -> Kitchen {
   proved require are_mine_in_order(lines_of(cues))
@@ -54,25 +63,54 @@ fn Kitchen.first_hindered(self, alone: Kitchen) -> Int? {
   none
 }
 
-// Runs my moments without her own stripes, and promises them the ladles that they take. One that
-// was saved for a later moment, and then left over, goes to a wait if that costs no moment a ladle.
-fn share_ladles(edit cues: List<Cue>, seed: Int) -> Kitchen {
-  proved require are_mine_in_order(lines_of(cues))
+// Runs on from one of my moments to the last, and gives up as soon as one doesn't take the ladles
+// that were hoped.
+fn try_from(start: Kitchen, cues: [Cue], first: Int, hoped: [Int]) -> Kitchen? {
+  proved require are_mine_in_order(lines_of(cues)) and 0 <= first < cues.size
+  proved require has_reached(start, cues, first)
+  claim if result is some(kitchen) { has_lived(kitchen, lines_of(cues)) }
+
+  var kitchen = start
+  for at in first..cues.size {
+    invariant has_reached(kitchen, cues, at)
+
+    kitchen.carry_on_until_due(cues[at..])
+    kitchen.attend(cues[at..])
+    if kitchen.ladles_taken()[at] != hoped[at] { return none }
+  }
+
+  kitchen
+}
+
+// Promises my moments the ladles that they take in `alone`, which is without her own stripes. One
+// that was saved for a later moment, and then left over, goes to a wait if that costs no moment a
+// ladle. Returns the afternoon as it then goes.
+fn share_ladles(edit cues: List<Cue>, take alone: Kitchen, seed: Int) -> Kitchen {
+  proved require are_mine_in_order(lines_of(cues)) and has_lived(alone, lines_of(cues))
   claim lines_of(cues) == lines_of(old cues) and has_lived(result, lines_of(cues))
 
-  var best = rehearse(cues, [], seed)
+  var best = alone
   for at, taken in best.ladles_taken() { cues[at].is_promised = taken > 0 }
+
+  // A promise changes nothing before its own moment, so every trial starts from there.
+  var so_far = Kitchen.new(cues[0].at, [], seed)
   for at in 0..cues.size {
-    var hoped = best.ladles_taken()
-    if hoped.sum() == stripe_count or not best.went_short.has(at) { continue }
-    hoped[at] = 1
-    cues[at].is_promised = true
-    trial = rehearse(cues, [], seed)
-    if trial.ladles_taken() == hoped and trial.first_hindered(best) is none {
-      best = trial
-    } else {
-      cues[at].is_promised = false
+    invariant has_reached(so_far, cues, at)
+
+    if best.ladles_left() == 0 or best.went_short.all(short => short < at) { break }
+    so_far.carry_on_until_due(cues[at..])
+    if best.went_short.has(at) {
+      var hoped = best.ladles_taken()
+      hoped[at] = 1
+      cues[at].is_promised = true
+      if try_from(so_far, cues, at, hoped) is some(trial) and trial.first_hindered(best) is none {
+        best = trial
+      } else {
+        cues[at].is_promised = false
+      }
     }
+
+    so_far.attend(cues[at..])
   }
 
   best
@@ -89,7 +127,9 @@ fn arrange(day: Afternoon, seed: Int) -> Kitchen {
   roomy = rehearse(cues, plan.quiet_times(plan.lulls_after(day, wanted)), seed)
   if roomy.ladles_taken() == wanted or roomy.ladles_taken().sum() == stripe_count { return roomy }
 
-  alone = share_ladles(edit cues, seed)
+  has_quiet_stripes = roomy.pours.any(pour => pour.manner == :quiet)
+  alone =
+    share_ladles(edit cues, if has_quiet_stripes { rehearse(cues, [], seed) } else { roomy }, seed)
   if alone.ladles_left() == 0 { return alone }
 
   var lulls = plan.lulls_after(day, alone.ladles_taken())
