@@ -62,7 +62,8 @@
 - A hurry belongs to its upper stripe.
 - A caption names each kind of flaw once: marbling, pits, slant, and "The two won't part." A stripe
   that's marbled both ways names the one above. A hollow is a pit only if a drip made it. Ends
-  that curls alone have left uneven aren't a slant.
+  that curls alone have left uneven aren't a slant. A stripe can be stuck and have no other flaw, as
+  in "Level, and not a mark on it. The two won't part."
 - Every moment has a frame at its own time, held for four seconds. A bump's or a linger's words don't
   appear while she's pouring.
 - The child is in the kitchen from the arrival on. A bus is drawn only for a hurry or an arrival with
