@@ -1,16 +1,10 @@
 # Notes
 
 ## Open questions
-- Must a `wait` leave a ladle for a later moment that won't use it? The ticket's words say so, but in
-  its fifth case the 3:45 wait leaves just one for a 4:00 bump and a 4:01 linger. For now the words
-  hold, unless the ladle would be left over for her own events. Then the earliest such wait has it, if
-  that changes no other moment's ladles.
-- A ladle takes 24 seconds to empty, and she can't knock the tin or go to the window until it has.
-  What if it tips in the last 24 seconds of a bump's or a linger's minute? For now the moment begins
-  with that ladle, and keeps its minute in the captions and on the clock in its frame, though the
-  knock or the lingering starts up to 23 seconds into the next. So do later lines of that minute.
-- Is an arrival at 4:27 early, if the cake is cool at 4:27 and a half? For now it isn't: the child
-  comes in that minute, as the cake gets cool, and has the first line.
+- What if the folder already has a `captions.txt` that this program didn't save, such as one that I
+  wrote, or made with `> captions.txt`? The ticket says that a folder gains the file on its next run,
+  but rule 8 spares other people's files. For now rule 8 holds: the command names the file, changes
+  nothing, and exits with 3.
 
 ## Rules that must always hold
 1. A cell that has set keeps its color, and its place.
@@ -22,9 +16,12 @@
    captioned with its moments. However crowded the afternoon, the printed times never go forward.
 6. Every moment that I supply, the arrival too, happens in the minute that I wrote, and is printed
    exactly once, with that time and my words.
-7. The same afternoon and seed always give the same pictures.
-8. Saving never overwrites or removes a file that isn't one of this program's pictures.
+7. The same afternoon and seed always give the same pictures. Saving them again leaves every file in
+   the folder with the same contents.
+8. Saving never overwrites or removes a file that isn't one of this program's pictures, or its captions.
 9. She stays at the window for just as long as I wrote, unless a later line of mine calls her away.
+10. After a run with `--out` that succeeds, `captions.txt` has that run's seed, and just the captions
+    that it printed.
 
 ## Other rules that a user would notice
 - Lines can be in any order, and ties keep theirs. Blank lines and those that start with # are
@@ -37,14 +34,19 @@
 - A moment happens as early in its minute as it can. In a tie, `begin` is first and `arrive` last.
 - A `wait`, `linger` or `bump` starts a stripe if a ladle is left and she's free within its minute:
   the cake has set, and she's back from the window. A `wait` must also leave a ladle for each later
-  linger and bump, and two for each later hurry, unless one would be left over, as above. Otherwise
-  the moment joins the newest stripe.
+  linger and bump, and two for each later hurry. Otherwise the moment joins the newest stripe.
+- A ladle that would be left over for her own events goes to the earliest `wait` that had to leave
+  one, if that changes no other moment's ladles.
 - A hurry pours one ladle on a stripe that's still wet. Otherwise it pours two, the first three and a
   half minutes ahead, or as soon after as she's free. A `wait` that can't have a ladle may join that
   first one. She pours a last ladle at the hurry's time. If she can pour none in its minute, it joins.
 - Any moment but a `wait` calls her from the window, and so does the arrival. A hurry calls her at its
   own time. Going from one lingering straight to the next, she neither wipes the lid nor puts out the
   flame.
+- She can't knock the tin or go to the window until the ladle is empty. If it tips in the last 24
+  seconds of a bump's or a linger's minute, the moment begins with that ladle, and keeps its minute in
+  the captions and on the clock in its frame, though the knock or the lingering starts up to 23 seconds
+  into the next. So do later lines of that minute.
 - A lingering starts once the ladle is empty, 24 seconds after it tips. One minute is too short for
   the lid to drip, and the drips of two minutes sometimes heal.
 - A number after `linger` or `linger for` that's alone or has a unit of time, as in `45min` or
@@ -59,6 +61,8 @@
   cools for twenty minutes, whatever else happens.
 - An arrival in a minute before the cake is cool joins the newest stripe, and the first line is "The
   cake is cool at last." Without `arrive`, the child comes once it's cool and my last moment is over.
+- An arrival in the minute that the cake gets cool isn't early. The child comes as it gets cool, and
+  has the first line.
 - A hurry belongs to its upper stripe.
 - A caption names each kind of flaw once: marbling, pits, slant, and "The two won't part." A stripe
   that's marbled both ways names the one above. A hollow is a pit only if a drip made it. Ends
@@ -78,7 +82,14 @@
 - A long caption is set in smaller type to fit the packet, however small. A long line with emoji,
   or in another alphabet, may be squeezed or stretched too. The printed captions are whole, with
   control characters replaced.
-- Saving replaces its own `afternoon.svg` and numbered frames, and removes those that follow on from
-  an earlier, longer run, up to the first number that's missing. It touches nothing else there.
-- A link, a folder or an unreadable file with a picture's name is refused like anyone else's file, and
-  so is a folder that can't be listed. On a disk that ignores capitals, `Frame-001.svg` is such a name.
+- Saving replaces its own `afternoon.svg`, `captions.txt` and numbered frames, and removes the frames
+  that follow on from an earlier, longer run, up to the first number that's missing. It touches nothing
+  else there.
+- `captions.txt` is UTF-8, with a line feed after each line. It has the title and the seed, an empty
+  line, and then what's printed. The seed is a plain whole number, as in `seed 7` or `seed -7`.
+- A `captions.txt` is this program's if its first two lines are just as a run with some seed writes them.
+- The captions are saved after the pictures, and nothing is printed until all is saved. A run that fails
+  partway can leave the old captions beside some new pictures, until the next run succeeds.
+- A link, a folder or an unreadable file with the name of a picture or the captions is refused like
+  anyone else's file, and so is a folder that can't be listed. On a disk that ignores capitals,
+  `Frame-001.svg` and `Captions.txt` are such names.
