@@ -10,32 +10,37 @@ import ./frames
 import ./kitchen
 import ./packet
 import ./story
+import ./transcript
 
 // No file is replaced or removed until it has passed the check, and nothing else can change one.
-claim before io.save(path, _, _) { check_not_theirs(path) returned _ }
-claim before io.remove(path, _) { check_not_theirs(path) returned _ }
+claim before io.save(path, _, _) { check_not_theirs(path, _) returned _ }
+claim before io.remove(path, _) { check_not_theirs(path, _) returned _ }
 claim never uses files except [files.read, io.make_folders, io.save, io.remove]
 
 const program = "nine-stripes"
+const captions_name = "captions.txt"
 const saturday: Str = embed "../afternoons/saturday.txt"
 
 // Steams a kueh lapis through an afternoon of waiting, and peels it back.
 data Options {
   // lines such as "2:40 hurry A bus stops outside." (- for standard input)
   afternoon: cli.FileOrDash?,
-  out: cli.File?,  // save the pictures in this folder
+  out: cli.File?,  // save the pictures and captions.txt in this folder
   seed: Int = 9,   // changes how the batter swirls, and where the drips fall
 }
 
 Options is cli.Cli { afternoon as "AFTERNOON", out as "-o --out FOLDER" }
 
+table FileKind | description: LogLine {
+  picture      | "one of this program's pictures"
+  captions     | "this program's file of captions"
+}
+
 type NotText {}
-type NotOurs { path: Text }
+type NotOurs { path: Text, kind: FileKind }
 
 NotOurs is Shown {
-  fn text(self) -> LogLine {
-    "{@path} isn't one of this program's pictures, so it's in the way"
-  }
+  fn text(self) -> LogLine { "{@path} isn't {@kind.description}, so it's in the way" }
 }
 
 fn read_afternoon(file: cli.FileOrDash?) -> Text {
@@ -51,20 +56,29 @@ fn is_picture_name(name: Str) -> Bool {
   number.size >= 3 and number.bytes.all(c => c.is_digit())
 }
 
-// Fails if there's anything at this path but one of our pictures. We never save a link or a folder.
-fn check_not_theirs(path: Path) {
+fn starts_as_ours(file: io.File, kind: FileKind) -> Bool {
+  match kind {
+    :picture =>
+      file.read_exact(0, packet.opening.size) is some(start) and start == packet.opening.bytes
+    :captions => file.read_exact(0, min(file.size(), transcript.longest_heading)) is some(start)
+      and transcript.has_heading(start)
+  }
+}
+
+// Fails if there's anything at this path but our own file of this kind. We never save a link or a
+// folder.
+fn check_not_theirs(path: Path, kind: FileKind) {
   found = io.stat_no_follow(path) else return
-  is_ours = found.kind == :file
-    and io.open(path).read_exact(0, packet.opening.size) is some(start)
-    and start == packet.opening.bytes
-  if not is_ours { fail NotOurs { path: path.display() } }
+  is_ours = found.kind == :file and starts_as_ours(io.open(path), kind)
+  if not is_ours { fail NotOurs { path: path.display(), kind } }
 }
 
 fn check_folder(folder: Path) {
   for listed in io.list_names(folder) {
     // On a disk that ignores capitals, saving afternoon.svg would replace Afternoon.svg.
     name = listed.lower_ascii()
-    if is_picture_name(name) { check_not_theirs("{folder}/{name}") }
+    if is_picture_name(name) { check_not_theirs("{folder}/{name}", :picture) }
+    if name == captions_name { check_not_theirs("{folder}/{name}", :captions) }
   }
 }
 
@@ -77,23 +91,30 @@ fn clear_frames_after(folder: Path, count: Int) {
   // rest.
   for number in reverse count + 1..last + 1 {
     path = frame_path(folder, number)
-    check_not_theirs(path)
+    check_not_theirs(path, :picture)
     io.remove(path, durable: false)
   }
 }
 
 fn save_picture(path: Path, picture: Html) {
-  check_not_theirs(path)
+  check_not_theirs(path, :picture)
   io.save(path, packet.document(picture), durable: false)
+}
+
+// Unlike a picture, this is synced, since it may be the only record of the seed.
+fn save_captions(path: Path, captions: Str) {
+  check_not_theirs(path, :captions)
+  io.save(path, captions)
 }
 
 // The whole folder is checked first, so that a refusal changes nothing. Each file is checked again
 // in its turn, since another program may have written it meanwhile.
-fn save_pictures(folder: Path, pictures: [Frame]) {
+fn save_folder(folder: Path, pictures: [Frame], captions: Str) {
   io.make_folders(folder)
   check_folder(folder)
   for at, frame in pictures { save_picture(frame_path(folder, at + 1), frame.picture) }
   save_picture("{folder}/afternoon.svg", film.play(pictures))
+  save_captions("{folder}/{captions_name}", captions)
   clear_frames_after(folder, pictures.size)
 }
 
@@ -111,12 +132,13 @@ fn main() -> u8 {
   }
 
   day = kitchen.cook(remembered, options.seed)
+  lines = story.tell(day).map(line => printf.replace_control_chars(line))
   if options.out is some(folder) {
-    save_pictures(folder.path(), frames.all(day)) catch e {
+    save_folder(folder.path(), frames.all(day), transcript.document(options.seed, lines)) catch e {
       return io.report(3, "nine-stripes: {e}")
     }
   }
 
-  for line in story.tell(day) { Console.print(printf.replace_control_chars(line)) }
+  for line in lines { Console.print(line) }
   0
 }

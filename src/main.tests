@@ -418,6 +418,7 @@ const names = [
   ("frame-400.svg", true),
   ("frame-0001.svg", true),
   ("frame-99999999999999999999.svg", true),
+  ("captions.txt", true),
   ("frame-01.svg", false),
   ("frame-+01.svg", false),
   ("frame-001a.svg", false),
@@ -425,19 +426,37 @@ const names = [
   ("frame-001.svg.bak", false),
   ("my-frame-001.svg", false),
   ("Afternoon.svg", false),
+  ("Captions.txt", false),
+  ("captions.txt.bak", false),
   ("letter.txt", false),
 ]
 
 type Name = Int where 0 <= it < names.size
-type Thing = ours | drawing | review | collage | empty | binary | folder | link | broken_link
+
+type Thing =
+  | ours
+  | ours_renamed
+  | drawing
+  | review
+  | collage
+  | empty
+  | binary
+  | folder
+  | link
+  | broken_link
 
 const two_frames = [Frame { picture: "one", tenths: 1 }, Frame { picture: "two", tenths: 1 }]
+
+const new_captions: Str = "An Afternoon in Nine Stripes, seed 2\n\nNew.\n"
+const old_captions: Str = "An Afternoon in Nine Stripes, seed 1958\n\nOld, and longer.\n"
 
 fn old_picture() -> Text { packet.document("old") }
 
 fn put(path: Path, thing: Thing) {
+  is_text = path.display().ends_with(".txt")
   match thing {
-    :ours => io.save(path, old_picture())
+    :ours => io.save(path, if is_text { old_captions } else { old_picture() })
+    :ours_renamed => io.save(path, if is_text { old_picture() } else { old_captions })
     :drawing => io.save(path, "<svg>{"<circle r='9'/>".repeat(99)}</svg>")
     :review =>
       io.save(path, "<svg><text>An Afternoon in Nine Stripes: sow thinly, wait</text></svg>")
@@ -453,7 +472,7 @@ fn put(path: Path, thing: Thing) {
 // Anything that's written or replaced gets another Stat.
 fn listing() -> List<(Text, io.Stat)> { io.list("out").map(entry => (entry.name, entry.stat)) }
 
-// Fills a folder and saves into it. Only our own pictures may change, and nothing if it's refused.
+// Fills a folder and saves into it. Only our own files may change, and nothing if it's refused.
 fn expect_spared(things: [(Text, Bool, Thing)]) {
   io.make_folders("out")
   io.save("out/favorite.svg", old_picture())
@@ -461,7 +480,7 @@ fn expect_spared(things: [(Text, Bool, Thing)]) {
   in_the_way = things.filter(((_, matters, thing)) => matters and thing != :ours)
   before = listing()
 
-  save_pictures("out", two_frames) catch e {
+  save_folder("out", two_frames, new_captions) catch e {
     expect in_the_way.any(((name, _, _)) => "{e}".contains(name))
     expect listing() == before
     return
@@ -469,6 +488,7 @@ fn expect_spared(things: [(Text, Bool, Thing)]) {
 
   expect in_the_way.is_empty()
   expect io.read_text("out/frame-002.svg") == packet.document("two")
+  expect io.read_text("out/captions.txt") == new_captions
   for (name, stat) in before {
     is_ours = things.has((name, true, :ours))
     expect is_ours or listing().has((name, stat))
@@ -500,17 +520,17 @@ test "a picture that the first version saved is still ours"
     """
   io.make_folders("out")
   for number in 1..=3 { io.save(frame_path("out", number), start) }
-  save_pictures("out", two_frames)
-  expect io.list_names("out") == ["afternoon.svg", "frame-001.svg", "frame-002.svg"]
+  save_folder("out", two_frames, new_captions)
+  expect io.list_names("out") == ["afternoon.svg", "captions.txt", "frame-001.svg", "frame-002.svg"]
 }
 
 test "on a disk that ignores capitals, a name in capitals is in the way too"
     with Fs, Disk, FileInfo, FileControl = FakeDisk.new() {
   Fs.ignores_case = true
   io.make_folders("out")
-  put("out/{each("Afternoon.svg", "FRAME-002.SVG")}", :drawing)
+  put("out/{each("Afternoon.svg", "FRAME-002.SVG", "Captions.TXT")}", :drawing)
   before = listing()
-  expect save_pictures("out", two_frames) fails NotOurs { .. }
+  expect save_folder("out", two_frames, new_captions) fails NotOurs { .. }
   expect listing() == before
 }
 
@@ -521,6 +541,10 @@ test "a file that turns up after the folder was checked is spared too"
   expect save_picture("out/frame-001.svg", "ours") fails NotOurs { .. }
   expect clear_frames_after("out", 0) fails NotOurs { .. }
   expect io.read_text("out/frame-001.svg") == "theirs"
+
+  io.save("out/captions.txt", "theirs")
+  expect save_captions("out/captions.txt", new_captions) fails NotOurs { .. }
+  expect io.read_text("out/captions.txt") == "theirs"
 }
 
 test "wherever the clearing is cut short, the next run leaves just its own frames"
@@ -557,4 +581,117 @@ test "it saves and prints the day that my afternoon and seed give, in order" wit
 
     expect read_file("out/afternoon.svg") is some(svg) and svg.contains(film.play(pictures).xml())
   })
+}
+
+const last_three: Str = "3:45 wait Seven.\n4:00 wait Eight.\n5:00 arrive Mei."
+const last_three_captions: Str = """
+   5:00 pm  Mei.
+   4:00 pm  Eight.
+            No. 9, green. Level, and not a mark on it.
+   3:45 pm  Seven.
+            No. 8, white. Level, and not a mark on it.
+  """
+
+fn reworded(text: Str) -> Text {
+  text.replace("Go.", "Café & <pandan>.").replace("Mei.", "“Nenek!”")
+}
+
+test "the folder keeps the seed and the captions of its latest pictures" with scenarios {
+  set_time_limit(120s)
+  input = "{seven_stripes}\n{last_three}\n"
+  stdout = "{last_three_captions}\n{seven_captions}\n"
+  with_tool(() => {
+    expect run_command("- --out pictures", input: input) == CommandResult { stdout }
+    expect read_file("pictures/captions.txt") == "An Afternoon in Nine Stripes, seed 9\n\n{stdout}"
+
+    as_afternoon = run_command("pictures/captions.txt")
+    expect as_afternoon.exit_code == 1 and as_afternoon.stdout == ""
+    expect as_afternoon.stderr.contains("line 1")
+
+    expect run_command("- --out pictures --seed 12", input: reworded(input))
+      == CommandResult { stdout: reworded(stdout) }
+    expect read_file("pictures/captions.txt")
+      == "An Afternoon in Nine Stripes, seed 12\n\n{reworded(stdout)}"
+  })
+}
+
+test "the saved seed is a plain number, and control characters are replaced as they're printed"
+    with scenarios {
+  set_time_limit(120s)
+  (written, plain) = each(("007", "7"), ("-12", "-12"))
+  with_tool(() => {
+    result = run_command("- -o out --seed {written}", input: "2:00 begin The \u{1b}gate!")
+    expect result.exit_code == 0 and result.stdout.contains("The \u{fffd}gate!")
+    expect read_file("out/captions.txt")
+      == "An Afternoon in Nine Stripes, seed {plain}\n\n{result.stdout}"
+  })
+}
+
+test "without --out, no captions are saved" with scenarios {
+  set_time_limit(120s)
+  with_tool(() => {
+    expect_ending(last_three, last_three_captions)
+    expect_missing("captions.txt")
+  })
+}
+
+fn expect_missing(path: Str) {
+  expect run_command(path)
+    == CommandResult { exit_code: 2, stderr: "nine-stripes: \"{path}\": no such file or folder\n" }
+}
+
+test "a refused afternoon or option saves no captions, and keeps the old ones" with scenarios {
+  (arguments, exit_code, complaint) =
+    each(("-", 1, "line 1"), ("missing", 2, "missing"), ("--seed nine", 2, "--seed"))
+  with_tool(() => {
+    write_file("older/captions.txt", old_captions)
+    for folder in ["pictures", "older"] {
+      result = run_command("{arguments} --out {folder}", input: "2:00 nap\n")
+      expect result.exit_code == exit_code and result.stdout == ""
+      expect result.stderr.contains(complaint)
+    }
+
+    expect_missing("pictures/captions.txt")
+    expect read_file("older/captions.txt") == old_captions
+  })
+}
+
+test "a captions.txt of my own is in the way, even if it's the afternoon" with scenarios {
+  set_time_limit(120s)
+  with_tool(() => {
+    write_file("out/captions.txt", "2:00 begin Go.\n")
+    expect run_command("out/captions.txt --out out") == CommandResult {
+      exit_code: 3,
+      stderr: "nine-stripes: \"out/captions.txt\" isn't this program's file of captions, so it's in the way\n",
+    }
+
+    expect read_file("out/captions.txt") == "2:00 begin Go.\n"
+    expect read_file("out/frame-001.svg") is none
+  })
+}
+
+test "it names the captions if they can't be saved, and prints none" with scenarios {
+  set_time_limit(120s)
+  with_tool(() => {
+    scenarios.main_host().edit_disk(disk => { disk.denied = ["out/captions.txt"] })
+    result = run_command("--out out")
+    expect result.exit_code == 3 and result.stdout == ""
+    expect result.stderr.contains("out/captions.txt")
+  })
+}
+
+test "wherever the disk fails, the captions are whole, and the next run brings them up to date"
+    with Fs, Disk, FileInfo, FileControl = FakeDisk.new() {
+  io.make_folders("out")
+  io.save("out/captions.txt", old_captions)
+  for number in 1..=3 { io.save(frame_path("out", number), old_picture()) }
+  Fs.failing_changes = [each(0..30)]
+  save_folder("out", two_frames, new_captions) catch _ {
+    kept = io.read_text("out/captions.txt")
+    has_new_pictures = io.exists("out/afternoon.svg")
+    expect kept == old_captions or (kept == new_captions and has_new_pictures)
+    save_folder("out", two_frames, new_captions)
+  }
+
+  expect io.read_text("out/captions.txt") == new_captions
 }

@@ -17,3 +17,4 @@ test "$(grep -c '^11:59 pm' story)" -eq 17
 # A pour of 24 seconds, a lingering of six hours, and twenty minutes to cool.
 head -n 1 story | grep -q '^ 6:19 am'
 test -s pictures/afternoon.svg
+tail -n +3 pictures/captions.txt | cmp - story
