@@ -50,6 +50,8 @@ fn read_afternoon(file: cli.FileOrDash?) -> Text {
 
 fn frame_path(folder: Path, number: Int) -> Path { "{folder}/frame-{number.zero_pad(3)}.svg" }
 
+fn captions_path(folder: Path) -> Path { "{folder}/{captions_name}" }
+
 fn is_picture_name(name: Str) -> Bool {
   if name == "afternoon.svg" { return true }
   number = name.strip_prefix("frame-")?.strip_suffix(".svg") else return false
@@ -110,15 +112,54 @@ fn save_captions(path: Path, captions: Str) {
 // The whole folder is checked first, so that a refusal changes nothing. Each file is checked again
 // in its turn, since another program may have written it meanwhile.
 fn save_folder(folder: Path, pictures: [Frame], captions: Str) {
+  claim if succeeds {
+    any io.save(path, saved, _) returned _ {
+      path == captions_path(folder) and saved == captions.bytes
+    }
+  }
+
   io.make_folders(folder)
   check_folder(folder)
   for at, frame in pictures { save_picture(frame_path(folder, at + 1), frame.picture) }
   save_picture("{folder}/afternoon.svg", film.play(pictures))
-  save_captions("{folder}/{captions_name}", captions)
+  save_captions(captions_path(folder), captions)
   clear_frames_after(folder, pictures.size)
 }
 
+fn print_lines(lines: [Text]) {
+  claim io.printed() == transcript.as_printed(lines)
+
+  for line in lines { Console.print(line) }
+}
+
+spec fn has_kept_the_words(options: Options) -> Bool {
+  if options.out is some(folder) {
+    io.printed() is some(printed) and any io.save(path, saved, _) returned _ {
+      path == captions_path(folder.path())
+        and saved == "An Afternoon in Nine Stripes, seed {options.seed}\n\n".bytes + printed
+    }
+  } else {
+    true
+  }
+}
+
 fn main() -> u8 {
+  // A run with --out that succeeds has saved the title, its seed, and just what it printed. Reading
+  // the options fails for --help, which also exits with 0.
+  claim if result == 0 {
+    cli.read<Options> failed
+      or any cli.read<Options>(_, _, _, _, _) returned asked { has_kept_the_words(asked) }
+  }
+
+  // Nothing is saved unless there's an --out, and the afternoon has been accepted.
+  claim before io.save(_, _, _) {
+    afternoon.parse returned _
+      and any cli.read<Options>(_, _, _, _, _) returned asked { asked.out is not none }
+  }
+
+  // No caption is printed if any file is in the way or couldn't be saved.
+  claim if check_not_theirs failed or io.save failed { result == 3 and Console.print never called }
+
   options = cli.read<Options>(program) catch e { return cli.report(e) }
   text = read_afternoon(options.afternoon) catch e {
     return match e {
@@ -139,6 +180,6 @@ fn main() -> u8 {
     }
   }
 
-  for line in lines { Console.print(line) }
+  print_lines(lines)
   0
 }

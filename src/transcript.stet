@@ -7,8 +7,12 @@ fn heading(seed: Int) -> Text { "{title}{seed}\n\n" }
 
 pub const longest_heading = heading(Int.min_value()).size
 
+pub spec fn as_printed(lines: [Text]) -> [u8] { lines.flat_map(line => "{line}\n".bytes) }
+
 // Returns the whole file, for a run that prints these lines.
 pub fn document(seed: Int, lines: [Text]) -> Text uses nothing {
+  claim result.bytes == "An Afternoon in Nine Stripes, seed {seed}\n\n".bytes + as_printed(lines)
+
   var text = heading(seed)
   for line in lines { text.add("{line}\n") }
   text
