@@ -35,8 +35,9 @@ Two small bugs. Neither loses data, and neither is in the saving of `captions.tx
        2:21 hurry
 
    No. 3 shouldn't be given a slant. A caption names only the flaws that are in the cells (rule 3), and
-   NOTES.md says that ends left uneven by curls aren't a slant. The program prints "Set on a slant,
-   5 mm higher on the left." In `frame-046.svg` the top is flat but for its pits, or even rises a little
+   NOTES.md says "Ends that curls alone have left uneven aren't a slant." Here there were drips too,
+   but no knock. The program prints "Set on a slant, 5 mm higher on the left."
+   In `frame-046.svg` the top is flat but for its pits, or even rises a little
    to the right, for 60 of its 72 mm. Then it drops by one step, just past the last curl. README.md's
    proved rule permits this, since it compares only the two ends. It's rare: I saw it twice with no
    `bump` at all.
