@@ -62,3 +62,45 @@ I saw each of these. The first five are gaps that README.md or NOTES.md names.
   "earlier than begin". Neither page says so.
 - **A last ladle in a hurry leaves no mark if the cake has set.** An earlier ticket asked for that one
   ladle, but README.md and NOTES.md both say that such a hurry pours two.
+
+## 2027-01-07, second review, of ac59e19
+One small bug, which loses no data. The code is as it was for the first review, so its findings stand.
+
+### What I tried
+- 1,200 generated afternoons, heavy with knocks and short lingerings on wet stripes. I compared each
+  frame's clock, words, pose, bus and child with my lines, and the flaws with the drawn surface.
+- About 190 long days with close moments after long lulls. None panicked, and the slowest took 6 s.
+- For twelve afternoons, an arrival in each of the 24 minutes from when the cake could be cool.
+- The default film in a browser, every quarter second. It shows all 151 frames in order, one at a time.
+- Runs killed at eight points of a save. Each time, the next run left just what a fresh folder gets.
+- Options joined, repeated or after `--`. An afternoon from a link or a pipe, a pipe named
+  `captions.txt`, names that aren't UTF-8, file modes, and a full standard output.
+- Markup, U+FFFF, joiners and direction marks in my words, and a first pour that falls before midnight.
+  I had no fonts for Chinese, Thai or Tamil, so I saw only that their boxes fit.
+
+### Bugs
+1. **One minute at the window can pit a stripe.** With the default seed:
+
+       2:00 begin
+       2:02 linger 1m
+
+   No. 1 should have no pits, since NOTES.md says "One minute is too short for the lid to drip". The
+   program draws drops in frames 010 and 011, and prints "Drips from the lid left 2 pits." It's pitted
+   with 29 of the seeds from 1 to 40. With `2:10 linger 1m`, which starts its own stripe, none of them
+   gives a pit. The pits are really in the cells, so the owner may prefer to narrow that sentence.
+
+### For the owner to decide
+I saw each of these, and neither README.md nor NOTES.md clearly rules any out.
+- **A 3 mm slope can be called "Barely rippled."** Take `2:00 begin`, `2:15 bump`, `2:33 wait` and
+  `2:35 bump`. In `frame-038.svg`, No. 3 dips in the middle and then climbs 3 mm to the right wall. Its
+  ends differ by only 1.5 mm, so no slant is named. This is the other side of the first review's second
+  bug: README.md says that only the ends are compared. About one of my afternoons in 70 had such a stripe.
+- **Writing down the arrival can make the cake late for it.** With just `2:00 begin`, the child peels a
+  cool cake at 3:33. Add `3:35 arrive Mei.`, and her own stripes are poured later, so Mei has to wait, and
+  the first line is "3:36 pm  The cake is cool at last." The delay was at most two minutes.
+- **A direction mark is printed as �.** Hebrew or Arabic that's pasted in may have an invisible U+200F.
+  It's replaced in what's printed, and so in `captions.txt`, but the pictures keep it. NOTES.md says
+  only that control characters are replaced.
+- **A form feed or a vertical tab doesn't end a line.** With one between `2:10 wait One.` and
+  `2:20 hurry Two.`, the hurry becomes part of the wait's words, and the exit code is 0. NOTES.md allows
+  "one of Unicode's line separators", and Unicode breaks lines at these two as well.
