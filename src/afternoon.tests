@@ -77,6 +77,19 @@ test "a length that can't be read is refused, and not taken for words" {
   expect parse("3:00 linger {rest}") fails BadLine { number: 1, problem: :bad_minutes }
 }
 
+test "a fraction, a range or a length that comes after other words is refused" {
+  words = each(
+    "1/2 hour Rain.",
+    "1½ hours",
+    "1,5h",
+    "40–45m",
+    "about 45m",
+    "40 to 45 minutes",
+    "at the window for 45 minutes",
+  )
+  expect parse("3:00 linger {words}") fails BadLine { number: 1, problem: :bad_minutes }
+}
+
 test "a length can be in capitals, like the rest of the line" {
   expect parse("3:00PM LINGER 30M RAIN").interruptions
     == [Interruption { at: 15 * hour, act: :linger(30), words: "RAIN" }]

@@ -139,6 +139,20 @@ test "the word for leads up to a length, or else stays in my words" with scenari
   })
 }
 
+test "a length with a fraction, or later in my words, is refused and not ignored" with scenarios {
+  set_time_limit(120s)
+  (input, number) = each(
+    ("2:00 begin\n4:00 linger 1/2 hour Rain.\n", 2),
+    ("2:00 begin\n2:15 wait\n4:00 linger at the window for 1½ Hours, in the rain.\n", 3),
+  )
+  with_tool(() => {
+    expect run_command("-", input: input) == CommandResult {
+      exit_code: 1,
+      stderr: "nine-stripes: line {number}: write how long she lingers as one word, from 1m to 360m\n",
+    }
+  })
+}
+
 test "the child waits out a long lingering on the last stripe" with scenarios {
   set_time_limit(120s)
   captions = """
