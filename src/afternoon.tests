@@ -131,6 +131,109 @@ test "she lingers for as long as I say, or I'm told that she can't" (count: u8) 
   expect not day.interruptions[0].words.contains(length)
 }
 
+// The parts of a phrase such as "1½ hours,", and whether each can be part of a length.
+const figures = [
+  ("0", true),
+  ("45", true),
+  ("1,5", true),
+  ("40–49", true),
+  ("1/2", true),
+  ("½", true),
+  ("1¾", true),
+  ("⅒", true),
+  ("¹\u{2044}₂", true),
+  ("٤٥", true),
+  ("４５", true),
+  ("an", false),
+  ("45 or so", false),
+]
+
+const gaps = [
+  ("", true),
+  (" ", true),
+  (" \t ", true),
+  ("\u{a0}", true),
+  ("-", false),
+  (". ", false),
+]
+
+const nouns = [
+  ("m", true),
+  ("min", true),
+  ("mins", true),
+  ("minute", true),
+  ("minutes", true),
+  ("h", true),
+  ("hr", true),
+  ("hrs", true),
+  ("hour", true),
+  ("hours", true),
+  ("M", true),
+  ("mInUTeS", true),
+  ("Hours", true),
+  ("s", false),
+  ("seconds", false),
+  ("mi", false),
+  ("hens", false),
+]
+
+const sequels = [
+  ("", true),
+  (" of rain", true),
+  (").", true),
+  ("30", true),
+  ("\u{200f}", true),
+  ("t", false),
+  ("ères", false),
+  ("雨", false),
+]
+
+// Calls `check` with every such phrase, and whether it gives minutes or hours in figures.
+fn each_phrase(check: fn(Str, Bool)) {
+  for (figure, is_figure) in figures {
+    for (gap, is_gap) in gaps {
+      for (noun, is_unit) in nouns {
+        for (sequel, ends_unit) in sequels {
+          check("{figure}{gap}{noun}{sequel}", is_figure and is_gap and is_unit and ends_unit)
+        }
+      }
+    }
+  }
+}
+
+fn as_read(text: Str) -> Text { text.words().list().join(" ") }
+
+test "a linger with no length is refused just when its words have minutes or hours in figures" {
+  before = each("about ", "(", "for all of ", "3 hens and 2 men, ", "חלון\u{200f}")
+  each_phrase((phrase, is_length) => {
+    day = parse("3:00 linger {before}{phrase}") catch e {
+      expect is_length and e == BadLine { number: 1, problem: :bad_minutes }
+      return
+    }
+
+    expect not is_length
+      and day.interruptions
+        == [Interruption { at: 15 * hour, act: :linger(10), words: as_read(before + phrase) }]
+  })
+}
+
+test "she never lingers the usual ten minutes if my words start with minutes or hours in figures" {
+  lead_in = each("", "for ")
+  each_phrase((phrase, is_length) => {
+    day = parse("3:00 linger {lead_in}{phrase}") catch _ { return }
+    expect not is_length or day.interruptions[0].act == :linger(45)
+  })
+}
+
+test "my words are free after a proper length, and on any other line" {
+  start = each("linger 10m", "linger for 45m", "begin", "wait", "hurry", "bump", "arrive")
+  each_phrase((phrase, _) => {
+    day = parse("3:00 {start} {phrase}")
+    told = [day.beginning.words, day.arrival.words] + day.interruptions.map(one => one.words)
+    expect told.has(as_read(phrase))
+  })
+}
+
 test "every length that's allowed is read exactly, with or without for" {
   lead_in = each("", "for ", "For ", "fOR\t ")
   (after, words) =
