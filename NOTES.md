@@ -5,6 +5,9 @@
   wrote, or made with `> captions.txt`? The ticket says that a folder gains the file on its next run,
   but rule 8 spares other people's files. For now rule 8 holds: the command names the file, changes
   nothing, and exits with 3.
+- Should `linger a 45-minute wait` be refused? It gives minutes in figures (rule 11), but the owner's one
+  simple rule allows only spaces between the figure and its unit. For now that rule decides, so these
+  are words, and she lingers for ten minutes. `linger 45-minute wait` is refused, as it starts with them.
 
 ## Rules that must always hold
 1. A cell that has set keeps its color, and its place.
@@ -22,6 +25,8 @@
 9. She stays at the window for just as long as I wrote, unless a later line of mine calls her away.
 10. After a run with `--out` that succeeds, `captions.txt` has that run's seed, and just the captions
     that it printed.
+11. She never lingers the usual ten minutes when my words for it give minutes or hours in figures, by
+    the rule in README.md.
 
 ## Other rules that a user would notice
 - Lines can be in any order, and ties keep theirs. Blank lines and those that start with # are
@@ -49,8 +54,9 @@
   into the next. So do later lines of that minute.
 - A lingering starts once the ladle is empty, 24 seconds after it tips. One minute is too short for
   the lid to drip, and the drips of two minutes sometimes heal.
-- A number after `linger` or `linger for` that's alone or has a unit of time, as in `45min` or
-  `1 hour`, is refused unless it's written like `45m`. Any other number is part of my words.
+- A number straight after `linger` or `linger for` that's alone or has a unit of time, as in `45min` or
+  `30 seconds`, is refused unless it's written like `45m`. Further on, only minutes and hours are
+  refused. Digits, spaces and letters of any script count for that, and so do signs such as ² and ⑩.
 - Before each pour she blots the water and straightens the tin, so the next stripe fills any pits or
   slant. Knocks tip the tin one way on odd stripes and the other way on even ones. After two in a row,
   the second stripe can run out before it reaches the wall.

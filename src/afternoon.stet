@@ -54,11 +54,12 @@ table usual_words(kind: Kind) -> Str {
   :arrive                => "A small hand comes over the edge of the table."
 }
 
-table is_unit_of_time(word: Str) -> Bool {
-  "s" or "sec" or "secs" or "second" or "seconds" => true
-  "m" or "min" or "mins" or "minute" or "minutes" => true
-  "h" or "hr" or "hrs" or "hour" or "hours" => true
-  else                                      => false
+fn is_minutes_or_hours(word: Str) -> Bool {
+  word is "m" | "min" | "mins" | "minute" | "minutes" | "h" | "hr" | "hrs" | "hour" | "hours"
+}
+
+fn is_unit_of_time(word: Str) -> Bool {
+  is_minutes_or_hours(word) or word is "s" | "sec" | "secs" | "second" | "seconds"
 }
 
 // Whether the text starts as "45min", "1.5 hours" or a bare "45" does, and "3 crows" doesn't.
@@ -68,12 +69,28 @@ fn starts_with_length(text: Str) -> Bool {
   number.bytes.any(c => c.is_digit()) and (rest.is_empty() or is_unit_of_time(unit.lower_ascii()))
 }
 
+// Whether this is a digit of any script, or a sign for a number, such as ½.
+fn is_figure(c: Char) -> Bool { unicode.category(c) is :decimal_number | :other_number }
+
+// Whether the text has minutes or hours in figures anywhere, as "about 1½ hours" does, and
+// "3 hens" doesn't.
+fn mentions_length(text: Str) -> Bool {
+  unicode.split_where(text, is_figure)[1..].any(after_figure => {
+    (word, _) = unicode.split_prefix_where(unicode.trim(after_figure), unicode.is_letter)
+    is_minutes_or_hours(word.lower_ascii())
+  })
+}
+
 // Takes a length such as "12m" or "for 12m" from the front of the words, if there is one. One
 // that's written any other way is refused, or she would linger for the wrong time.
 fn take_minutes(edit words: Deque<Text>) -> Minutes {
   has_for = words.first()?.lower_ascii() is some("for")
   rest = words.map(word => word)[if has_for { 1 } else { 0 }..].join(" ")
-  if not starts_with_length(rest) { return usual_linger }
+  if not starts_with_length(rest) {
+    if mentions_length(rest) { fail Problem.bad_minutes }
+    return usual_linger
+  }
+
   if has_for { _ = words.pop_front() }
   length = words[0].lower_ascii()
   number = length.strip_suffix("m")?.to_int() else fail Problem.bad_minutes

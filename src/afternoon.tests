@@ -67,7 +67,17 @@ fn expect_time(written: Str, hours: Int?, minutes: Int) {
 }
 
 test "words aren't mistaken for a length" {
-  words = each("Mum rings", "warm rain", "3 crows land", "m", "2nd bus", "2 mères", "...hours")
+  words = each(
+    "Mum rings",
+    "warm rain",
+    "3 crows land",
+    "m",
+    "2nd bus",
+    "2 mères",
+    "...hours",
+    "half an hour",
+    "1:30",
+  )
   expect parse("3:00 linger {words}").interruptions
     == [Interruption { at: 15 * hour, act: :linger(10), words }]
 }
@@ -249,9 +259,14 @@ test "a length that's refused is refused after for too" {
   expect parse("3:00 linger for {rest}") fails BadLine { number: 1, problem: :bad_minutes }
 }
 
+test "only the one word for can lead up to a length" {
+  words = each("for for 45m", "forty 45m", "for45m")
+  expect parse("3:00 linger {words}") fails BadLine { number: 1, problem: :bad_minutes }
+}
+
 test "for stays in my words unless it's between linger and a length" {
   words =
-    each("for", "For a while", "for 3 crows", "for 45 Rain", "for for 45m", "forty 45m", "for45m")
+    each("for", "For a while", "for 3 crows", "for 45 Rain", "for for 45", "forty 45", "for45")
   expect parse("3:00 linger {words}").interruptions
     == [Interruption { at: 15 * hour, act: :linger(10), words }]
   expect parse("3:00 wait for 45m").interruptions[0].words == "for 45m"

@@ -153,6 +153,45 @@ test "a length with a fraction, or later in my words, is refused and not ignored
   })
 }
 
+test "numbers that aren't a linger's length stay in my words" with scenarios {
+  set_time_limit(120s)
+  input = """
+    2:00 begin Go.
+    2:15 wait for 20 minutes.
+    2:30 linger 10m The bus is 20 minutes late.
+    2:45 wait Three.
+    3:00 linger 3 hens and 2 men pass, humming a 1960s song.
+    3:15 wait Five.
+    3:30 wait Six.
+    3:45 wait Seven.
+    4:00 linger half an hour, or so it feels.
+    """
+  stdout = """
+     4:30 pm  A small hand comes over the edge of the table.
+     4:00 pm  half an hour, or so it feels.
+              No. 9, green. Drips from the lid left 6 pits.
+     3:45 pm  Seven.
+              No. 8, white. Level, and not a mark on it.
+     3:30 pm  Six.
+              No. 7, pink. Level, and not a mark on it.
+     3:15 pm  Five.
+              No. 6, green. It makes up for the one beneath.
+     3:00 pm  3 hens and 2 men pass, humming a 1960s song.
+              No. 5, white. Drips from the lid left 6 pits.
+     2:45 pm  Three.
+              No. 4, pink. It makes up for the one beneath.
+     2:30 pm  The bus is 20 minutes late.
+              No. 3, green. Drips from the lid left 6 pits.
+     2:15 pm  for 20 minutes.
+              No. 2, white. Level, and not a mark on it.
+     2:00 pm  Go.
+              No. 1, pink. Level, and not a mark on it.
+    """
+  with_tool(() => {
+    expect run_command("-", input: input) == CommandResult { stdout: stdout + "\n" }
+  })
+}
+
 test "the child waits out a long lingering on the last stripe" with scenarios {
   set_time_limit(120s)
   captions = """
