@@ -432,6 +432,31 @@ test "it saves numbered frames, and clears only those left from a longer afterno
   })
 }
 
+test "an old cake's frames go, though I renamed one of them to keep it" with scenarios {
+  set_time_limit(120s)
+  old_frame = old_picture()
+  with_tool(() => {
+    for number in 1..=151 {
+      write_file(
+        if number == 100 { "out/keep.svg" } else { "out/frame-{number.zero_pad(3)}.svg" },
+        old_frame,
+      )
+    }
+
+    for name in ["frame-400.svg", "frame-1200.svg", "frame-0100.svg"] {
+      write_file("out/{name}", old_frame)
+    }
+
+    expect run_command("- --out out", input: remembered.all_stuck).exit_code == 0
+    for number in 1..=1200 {
+      frame = read_file("out/frame-{number.zero_pad(3)}.svg")
+      expect (frame is not none) == (number <= 87) and frame != old_frame
+    }
+
+    expect read_file("out/keep.svg") == old_frame and read_file("out/frame-0100.svg") == old_frame
+  })
+}
+
 test "another animation in the folder is left as it was" with scenarios {
   set_time_limit(120s)
   theirs = "<svg xmlns='http://www.w3.org/2000/svg'><circle r='9'/></svg>\n"
