@@ -485,28 +485,36 @@ test "a frame of someone else's is refused, even where this run wouldn't reach" 
   })
 }
 
-// Names in a folder, and whether saving has to ask whose they are.
-const names = [
-  ("afternoon.svg", true),
-  ("frame-000.svg", true),
-  ("frame-001.svg", true),
-  ("frame-002.svg", true),
-  ("frame-003.svg", true),
-  ("frame-004.svg", true),
-  ("frame-400.svg", true),
-  ("frame-0001.svg", true),
-  ("frame-99999999999999999999.svg", true),
-  ("captions.txt", true),
-  ("frame-01.svg", false),
-  ("frame-+01.svg", false),
-  ("frame-001a.svg", false),
-  ("frame-001.png", false),
-  ("frame-001.svg.bak", false),
-  ("my-frame-001.svg", false),
-  ("Afternoon.svg", false),
-  ("Captions.txt", false),
-  ("captions.txt.bak", false),
-  ("letter.txt", false),
+// What saving two frames does with our own file under a name. Unless the name is ignored, anything
+// else that has it is in the way.
+type Fate = replaced | removed | kept | ignored
+
+const names: [(Str, Fate)] = [
+  ("afternoon.svg", :replaced),
+  ("frame-000.svg", :kept),
+  ("frame-001.svg", :replaced),
+  ("frame-002.svg", :replaced),
+  ("frame-003.svg", :removed),
+  ("frame-004.svg", :removed),
+  ("frame-400.svg", :removed),
+  ("frame-1200.svg", :removed),
+  ("frame-0001.svg", :kept),
+  ("frame-0400.svg", :kept),
+  ("frame-99999999999999999999.svg", :kept),
+  ("captions.txt", :replaced),
+  ("frame-01.svg", :ignored),
+  ("frame-40.svg", :ignored),
+  ("frame-+01.svg", :ignored),
+  ("frame-+400.svg", :ignored),
+  ("frame-001a.svg", :ignored),
+  ("frame-001.png", :ignored),
+  ("frame-001.svg.bak", :ignored),
+  ("my-frame-001.svg", :ignored),
+  ("Afternoon.svg", :ignored),
+  ("Frame-400.svg", :ignored),
+  ("Captions.txt", :ignored),
+  ("captions.txt.bak", :ignored),
+  ("letter.txt", :ignored),
 ]
 
 type Name = Int where 0 <= it < names.size
@@ -550,12 +558,13 @@ fn put(path: Path, thing: Thing) {
 // Anything that's written or replaced gets another Stat.
 fn listing() -> List<(Text, io.Stat)> { io.list("out").map(entry => (entry.name, entry.stat)) }
 
-// Fills a folder and saves into it. Only our own files may change, and nothing if it's refused.
-fn expect_spared(things: [(Text, Bool, Thing)]) {
+// Fills a folder and saves into it. It must then hold this run's files, and what was to be left
+// alone, and nothing more. If it's refused, nothing may change.
+fn expect_spared(things: [(Text, Fate, Thing)]) {
   io.make_folders("out")
   io.save("out/favorite.svg", old_picture())
   for (name, _, thing) in things { put("out/{name}", thing) }
-  in_the_way = things.filter(((_, matters, thing)) => matters and thing != :ours)
+  in_the_way = things.filter(((_, fate, thing)) => fate != :ignored and thing != :ours)
   before = listing()
 
   save_folder("out", two_frames, new_captions) catch e {
@@ -565,18 +574,18 @@ fn expect_spared(things: [(Text, Bool, Thing)]) {
   }
 
   expect in_the_way.is_empty()
+  expect io.read_text("out/frame-001.svg") == packet.document("one")
   expect io.read_text("out/frame-002.svg") == packet.document("two")
   expect io.read_text("out/captions.txt") == new_captions
-  for (name, stat) in before {
-    is_ours = things.has((name, true, :ours))
-    expect is_ours or listing().has((name, stat))
-  }
+  expect listing().filter(((name, _)) => not names.has((name, :replaced))) == before.filter(
+    ((name, _)) => not names.has((name, :replaced)) and not names.has((name, :removed))
+  )
 }
 
 test "whatever one thing is in the folder, saving spares it unless it's ours"
     with Fs, Disk, FileInfo, FileControl = FakeDisk.new() {
-  (name, matters) = each(names)
-  expect_spared([(name, matters, each(Thing.all))])
+  (name, fate) = each(names)
+  expect_spared([(name, fate, each(Thing.all))])
 }
 
 test "among our own pictures, saving spares everything else" (
@@ -586,6 +595,19 @@ test "among our own pictures, saving spares everything else" (
   var things = others
   for at in ours { _ = things.get_or_insert(at, :ours) }
   expect_spared(things.map((at, thing) => ("{names[at].0}", names[at].1, thing)))
+}
+
+type FrameCount = Int where 1 <= it <= 9
+
+test "whichever frames were there, saving leaves just this run's" (
+  old_numbers: Set<u16>,
+  count: FrameCount,
+) with Fs, Disk, FileInfo, FileControl = FakeDisk.new() {
+  io.make_folders("out")
+  for number in old_numbers { io.save(frame_path("out", Int(number) + 1), old_picture()) }
+  save_folder("out", List.filled(count, two_frames[0]), new_captions)
+  expect io.list_names("out")
+    == ["afternoon.svg", "captions.txt"] + List.filled_by(count, at => "frame-00{at + 1}.svg")
 }
 
 test "a picture that the first version saved is still ours"
@@ -610,6 +632,15 @@ test "on a disk that ignores capitals, a name in capitals is in the way too"
   before = listing()
   expect save_folder("out", two_frames, new_captions) fails NotOurs { .. }
   expect listing() == before
+}
+
+test "on a disk that ignores capitals, an old frame in capitals is removed"
+    with Fs, Disk, FileInfo, FileControl = FakeDisk.new() {
+  Fs.ignores_case = true
+  io.make_folders("out")
+  put("out/{each("FRAME-003.SVG", "Frame-400.svg")}", :ours)
+  save_folder("out", two_frames, new_captions)
+  expect io.list_names("out") == ["afternoon.svg", "captions.txt", "frame-001.svg", "frame-002.svg"]
 }
 
 test "a file that turns up after the folder was checked is spared too"
