@@ -27,6 +27,8 @@
     that it printed.
 11. She never lingers the usual ten minutes when my words for it give minutes or hours in figures, by
     the rule in README.md.
+12. After a save that succeeds, every frame under a name that the command writes is that run's, and
+    nobody else's file has changed.
 
 ## Other rules that a user would notice
 - Lines can be in any order, and ties keep theirs. Blank lines and those that start with # are
@@ -88,9 +90,10 @@
 - A long caption is set in smaller type to fit the packet, however small. A long line with emoji,
   or in another alphabet, may be squeezed or stretched too. The printed captions are whole, with
   control characters replaced.
-- Saving replaces its own `afternoon.svg`, `captions.txt` and numbered frames, and removes the frames
-  that follow on from an earlier, longer run, up to the first number that's missing. It touches nothing
-  else there.
+- Saving replaces its own `afternoon.svg`, `captions.txt` and numbered frames, and removes all of its
+  own frames that are numbered above this run's last. It touches nothing else there. It never writes
+  `frame-000.svg`, `frame-0100.svg` or a number too large for 64 bits, so its pictures stay under those
+  names, though anyone else's file there is refused.
 - `captions.txt` is UTF-8, with a line feed after each line. It has the title and the seed, an empty
   line, and then what's printed. The seed is a plain whole number, as in `seed 7` or `seed -7`.
 - A `captions.txt` is this program's if its first two lines are just as a run with some seed writes them.

@@ -48,7 +48,15 @@ fn read_afternoon(file: cli.FileOrDash?) -> Text {
   io.reader_or_stdin(named.path()).read_all().into_text() else fail NotText {}
 }
 
-fn frame_path(folder: Path, number: Int) -> Path { "{folder}/frame-{number.zero_pad(3)}.svg" }
+fn frame_name(number: Int) -> Text { "frame-{number.zero_pad(3)}.svg" }
+
+fn frame_path(folder: Path, number: Int) -> Path { "{folder}/{frame_name(number)}" }
+
+// Returns the number of the frame that we'd save under this name. There's none for frame-0100.svg.
+fn frame_number(name: Str) -> Int? {
+  number = try name.strip_prefix("frame-")?.strip_suffix(".svg")?.to_int()
+  if name == frame_name(number) { number } else { none }
+}
 
 fn captions_path(folder: Path) -> Path { "{folder}/{captions_name}" }
 
@@ -86,12 +94,10 @@ fn check_folder(folder: Path) {
 
 // The last frames of a longer afternoon would seem to be the end of this one.
 fn clear_frames_after(folder: Path, count: Int) {
-  var last = count
-  while io.exists(frame_path(folder, last + 1)) { last += 1 }
-
-  // Going backward leaves no gap in the numbers if this is cut short, so the next run finds the
-  // rest.
-  for number in reverse count + 1..last + 1 {
+  for listed in io.list_names(folder) {
+    // Only on a disk that ignores capitals does the path below lead to Frame-400.svg.
+    number = frame_number(listed.lower_ascii()) else continue
+    if number <= count { continue }
     path = frame_path(folder, number)
     check_not_theirs(path, :picture)
     io.remove(path, durable: false)
