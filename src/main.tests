@@ -416,6 +416,47 @@ test "a stripe that's knocked and then left has both flaws" with scenarios {
   with_tool(() => expect_ending(lines, captions))
 }
 
+test "a stripe with a step near one end isn't called slanted, if the tin was never knocked"
+    with scenarios {
+  set_time_limit(120s)
+  input = """
+    2:00 begin
+    2:01 hurry
+    2:02 linger
+    2:08 hurry
+    2:15 linger
+    2:21 hurry
+    """
+  stdout = """
+     3:34 pm  A small hand comes over the edge of the table.
+     3:05 pm  She scrapes the bowl, and saves the spoon for someone.
+              No. 9, green. Level, and not a mark on it.
+     2:57 pm  The light reaches the second row of tiles.
+              No. 8, white. Level, and not a mark on it.
+     2:49 pm  She rinses a spoon that was already clean.
+              No. 7, pink. Level, and not a mark on it.
+     2:41 pm  The clock is right. She has checked.
+              No. 6, green. Level, and not a mark on it.
+     2:21 pm  A bus stops outside.
+              No. 5, white. Marbled with the pink for 32 mm. The two won't part.
+              No. 4, pink. Marbled with the white for 32 mm.
+     2:15 pm  She lingers at the window.
+     2:08 pm  A bus stops outside.
+              No. 3, green. Marbled with the white for 47 mm. Drips from the lid left 4 pits. The two won't part.
+     2:02 pm  She lingers at the window.
+     2:01 pm  A bus stops outside.
+              No. 2, white. Marbled with the green for 47 mm. The two won't part.
+     2:00 pm  She pours the first pink, sure that it will be today.
+              No. 1, pink. Marbled with the white for 47 mm.
+    """
+  with_tool(() => {
+    expect run_command("- --out out", input: input) == CommandResult { stdout: stdout + "\n" }
+    expect read_file("out/afternoon.svg") is some(svg)
+      and svg.contains("Marbled")
+      and not svg.contains("slant")
+  })
+}
+
 test "it saves numbered frames, and clears only those left from a longer afternoon" with scenarios {
   set_time_limit(120s)
   old_frame = old_picture()
