@@ -22,8 +22,19 @@ fn describe(mark: Mark) -> Text {
   }
 }
 
+// Every caption, printed or drawn, takes its marks from here.
+fn marks_on(day: Day, stripe: Stripe) -> List<Mark> {
+  // No stripe is called slanted unless it has a bump among its moments.
+  claim every mark in result {
+    mark is not :slanted(_)
+      or any event in day.events { event.stripe == stripe and event.cause == :mine(:bump) }
+  }
+
+  marks.find(day.cake, stripe, day.traces[stripe])
+}
+
 fn flaws(day: Day, stripe: Stripe) -> Text {
-  marks.find(day.cake, stripe, day.traces[stripe]).map(mark => describe(mark)).join(" ")
+  marks_on(day, stripe).map(mark => describe(mark)).join(" ")
 }
 
 pub fn caption(day: Day, stripe: Stripe) -> Caption {

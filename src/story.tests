@@ -103,8 +103,7 @@ test "the day runs backward, and each mark is on the stripe of its moment" (
     own = all.filter(one => event.stripe - event.ladles < one.stripe <= event.stripe)
     expect own.size == step.trouble.stripes
     for one in own {
-      [mark] = marks.find(day.cake, one.stripe, day.traces[one.stripe])[..]
-        else panic("a moment left two marks")
+      [mark] = marks_on(day, one.stripe)[..] else panic("a moment left two marks")
       expect match step.trouble {
         :hurry => mark is :marbled(_, _)
         :linger => mark is :pitted(_)
@@ -115,8 +114,7 @@ test "the day runs backward, and each mark is on the stripe of its moment" (
   }
 
   for one in all.filter(one => day.pours[one.stripe].manner == :quiet) {
-    expect marks.find(day.cake, one.stripe, day.traces[one.stripe])[..]
-      is [:level | :levels_the_last]
+    expect marks_on(day, one.stripe)[..] is [:level | :levels_the_last]
   }
 }
 
@@ -131,7 +129,7 @@ test "the lid is blamed for the hollows that its drips made, and not for a curl'
   day = kitchen.cook(afternoon.parse("2:00 begin\n{lines}"), 9)
   dents = List.filled_by(144, x => Dent { x, height: 30 })
   hollows = pits_in(marks.find(day.cake, 2, Traces { was_dripped_on: true, dents }))
-  pits = pits_in(marks.find(day.cake, 2, day.traces[2]))
+  pits = pits_in(marks_on(day, 2))
 
   // The lid drips in six places.
   expect pits < hollows and pits <= 6 and (pits > 0) == has_drips
@@ -151,7 +149,5 @@ test "a stripe that's rushed, knocked and left has all four sentences" {
 test "nine stripes that are stirred together are marbled, and neither pitted nor slanted" {
   set_time_limit(120s)
   day = kitchen.cook(afternoon.parse(remembered.all_stuck), 9)
-  for stripe in 0..9 {
-    expect marks.find(day.cake, stripe, day.traces[stripe])[..] is [:marbled(_, _)]
-  }
+  for stripe in 0..9 { expect marks_on(day, stripe)[..] is [:marbled(_, _)] }
 }
