@@ -29,6 +29,7 @@
     the rule in README.md.
 12. After a save that succeeds, every frame under a name that the command writes is that run's, and
     nobody else's file has changed.
+13. No stripe is called slanted unless it was knocked, that is, unless it has a `bump` among its moments.
 
 ## Other rules that a user would notice
 - Lines can be in any order, and ties keep theirs. Blank lines and those that start with # are
@@ -73,9 +74,9 @@
   has the first line.
 - A hurry belongs to its upper stripe.
 - A caption names each kind of flaw once: marbling, pits, slant, and "The two won't part." A stripe
-  that's marbled both ways names the one above. A hollow is a pit only if a drip made it. Ends
-  that curls alone have left uneven aren't a slant. A stripe can be stuck and have no other flaw, as
-  in "Level, and not a mark on it. The two won't part."
+  that's marbled both ways names the one above. A hollow is a pit only if a drip made it. An
+  uneven stripe with none of the first three is "Barely rippled." A stripe can be stuck and have no
+  other flaw, as in "Level, and not a mark on it. The two won't part."
 - Every moment has a frame at its own time, held for four seconds. A bump's or a linger's words don't
   appear while she's pouring.
 - The child is in the kitchen from the arrival on. A bus is drawn only for a hurry or an arrival with

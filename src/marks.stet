@@ -1,5 +1,5 @@
-// Reads the marks in a finished cake. It's given only the cells and the steamer's traces, so it
-// can't report a flaw that the simulation didn't make.
+// Reads the marks in a finished cake. It finds them in the cells, so it can't report a flaw that
+// the simulation didn't make.
 import ./tin { Column, Stripe, Tin, width }
 import ./traces { Traces, pit_depth }
 
@@ -90,6 +90,8 @@ fn is_in_pit(heights: [Int], x: Int) -> Bool {
 
 // Counts the hollows that have at least one column which the lid is to blame for.
 fn count_pits(heights: [Int], is_from_lid: fn(Int) -> Bool) -> Int {
+  claim result == 0 or any x in 0..heights.size { is_in_pit(heights, x) }
+
   var pits = 0, is_counted = false
   for x in 0..heights.size {
     if not is_in_pit(heights, x) {
@@ -111,14 +113,17 @@ fn marbling(cake: Tin, stripe: Stripe) -> Mark? {
 }
 
 // Returns each kind of flaw that a stripe has: marbling, pits and then a slant. One that has none
-// of those gets one of the other marks.
-pub fn find(cake: Tin, stripe: Stripe, traces: Traces) -> List<Mark> {
+// of those gets one of the other marks. `has_bump` is whether one of the stripe's moments is a
+// bump, even if that came too late to tip it.
+pub fn find(cake: Tin, stripe: Stripe, traces: Traces, has_bump: Bool) -> List<Mark> {
   claim result.size > 0 and every mark in result { shows(cake, stripe, mark) }
   claim (result[0] is :marbled(_, _))
     == (jumbled_columns(cake, stripe) + jumbled_columns(cake, stripe - 1) > 0)
   claim (result[result.size - 1] is :slanted(_))
-    == ((top(cake, stripe, width - 1) - top(cake, stripe, 0)).abs() >= 4
+    == (has_bump
+      and (top(cake, stripe, width - 1) - top(cake, stripe, 0)).abs() >= 4
       and (traces.was_tipped or jumbled_columns(cake, stripe) == 0))
+  claim every mark in result { mark is not :slanted(_) or has_bump }
 
   // The lid isn't blamed unless a drop fell on this very stripe.
   claim every mark in result { mark is not :pitted(_) or traces.was_dripped_on }
@@ -133,9 +138,9 @@ pub fn find(cake: Tin, stripe: Stripe, traces: Traces) -> List<Mark> {
   pits = count_pits(heights, x => not is_disturbed or traces.dents.any(dent => dent.x == x))
   if traces.was_dripped_on and pits > 0 { flaws.push(:pitted(pits)) }
 
-  // Curls that reach the walls leave the two ends uneven, though the stripe never lay on a slant.
+  // Curls, above or below, can leave the two ends uneven, though the stripe never lay on a slant.
   rise = heights[width - 1] - heights[0]
-  if rise.abs() >= least_slant and (traces.was_tipped or not is_curled) {
+  if has_bump and rise.abs() >= least_slant and (traces.was_tipped or not is_curled) {
     flaws.push(:slanted(rise))
   }
 

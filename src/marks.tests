@@ -21,9 +21,9 @@ fn dented(columns: [Int]) -> Traces {
   Traces { was_dripped_on: true, dents: columns.map(x => Dent { x, height: 10 }) }
 }
 
-// The one mark on a stripe that drops have fallen on.
+// The one mark on a stripe that drops have fallen on, and that was knocked once it had set.
 fn only_mark(cake: Tin, stripe: Stripe) -> Mark {
-  found = find(cake, stripe, dented([]))
+  found = find(cake, stripe, dented([]), has_bump: true)
   expect found.size == 1
   found[0]
 }
@@ -54,17 +54,23 @@ test "a slant is two millimeters or more, and rises to the right" {
   expect only_mark(cake_with(x => 8 + x * 3 / 143), 0) == :rippled
 }
 
+test "uneven ends are a slant only on a stripe that has a bump" {
+  cake = cake_with(x => if x < 120 { 12 } else { 4 })
+  expect find(cake, 0, Traces {}, has_bump: true) == [:slanted(-8)]
+  expect find(cake, 0, Traces {}, has_bump: false) == [:rippled]
+}
+
 test "a stripe can have every kind of flaw, and only a dented hollow is a pit" {
   var cake = cake_with(x => 14 - x / 16 - if x % 40 is 10..=14 { 3 } else { 0 })
   cake.exchange(Place { x: 30, y: 2 }, Place { x: 30, y: 18 })
   knocked = Traces { ..dented([11, 12, 30, 52]), was_tipped: true }
-  expect find(cake, 0, knocked) == [:marbled(1, 1), :pitted(2), :slanted(-8)]
-  expect find(cake, 0, dented([30])) == [:marbled(1, 1)]
+  expect find(cake, 0, knocked, has_bump: true) == [:marbled(1, 1), :pitted(2), :slanted(-8)]
+  expect find(cake, 0, dented([30]), has_bump: each(false, true)) == [:marbled(1, 1)]
 }
 
 test "a hollow isn't a pit if no drop fell, or if a knock may have made it" {
   cake = cake_with(x => if x is 50..=52 { 8 } else { 10 })
-  expect find(cake, 0, Traces {}) == [:rippled]
-  expect find(cake, 0, Traces { ..dented([20]), was_tipped: true }) == [:rippled]
-  expect find(cake, 0, Traces { ..dented([51]), was_tipped: true }) == [:pitted(1)]
+  expect find(cake, 0, Traces {}, has_bump: false) == [:rippled]
+  expect find(cake, 0, Traces { ..dented([20]), was_tipped: true }, has_bump: true) == [:rippled]
+  expect find(cake, 0, Traces { ..dented([51]), was_tipped: true }, has_bump: true) == [:pitted(1)]
 }

@@ -2,7 +2,7 @@
 import ./clock
 import ./kitchen { Day, Event }
 import ./marks { Mark }
-import ./tin { Stripe, cells_per_mm, color_of, is_firm, stripe_count }
+import ./tin { Stripe, cells_per_mm, color_of, is_firm, stripe_count, width }
 
 // The latest event is first. The lower stripe of a hurry may have none.
 pub data Caption { stripe: Stripe, events: List<Event>, mark: Text }
@@ -30,7 +30,16 @@ fn marks_on(day: Day, stripe: Stripe) -> List<Mark> {
       or any event in day.events { event.stripe == stripe and event.cause == :mine(:bump) }
   }
 
-  marks.find(day.cake, stripe, day.traces[stripe])
+  // One that has is called slanted just when its ends are 2 mm apart, unless it's marbled with the
+  // one above and the knock came too late to tip it.
+  claim if any event in day.events { event.stripe == stripe and event.cause == :mine(:bump) } {
+    (result[result.size - 1] is :slanted(_))
+      == ((marks.top(day.cake, stripe, width - 1) - marks.top(day.cake, stripe, 0)).abs() >= 4
+        and (day.traces[stripe].was_tipped or marks.jumbled_columns(day.cake, stripe) == 0))
+  }
+
+  has_bump = day.events.any(event => event.stripe == stripe and event.cause == :mine(:bump))
+  marks.find(day.cake, stripe, day.traces[stripe], has_bump)
 }
 
 fn flaws(day: Day, stripe: Stripe) -> Text {

@@ -128,7 +128,7 @@ test "the lid is blamed for the hollows that its drips made, and not for a curl'
   )
   day = kitchen.cook(afternoon.parse("2:00 begin\n{lines}"), 9)
   dents = List.filled_by(144, x => Dent { x, height: 30 })
-  hollows = pits_in(marks.find(day.cake, 2, Traces { was_dripped_on: true, dents }))
+  hollows = pits_in(marks.find(day.cake, 2, Traces { was_dripped_on: true, dents }, has_bump: true))
   pits = pits_in(marks_on(day, 2))
 
   // The lid drips in six places.
@@ -138,6 +138,22 @@ test "the lid is blamed for the hollows that its drips made, and not for a curl'
 
 fn pits_in(found: [Mark]) -> Int {
   found.sum(mark => if mark is :pitted(pits) { pits } else { 0 })
+}
+
+test "a bump on another stripe doesn't make this one slanted" {
+  set_time_limit(120s)
+  text = "2:00 begin\n2:07 bump\n2:12 linger 1m\n2:17 bump\n2:21 hurry\n2:25 linger"
+  day = kitchen.cook(afternoon.parse(text), 9)
+  expect measured_slant(day.cake, 3) == "Set on a slant, 2 mm higher on the left."
+  expect marks_on(day, 3)[..] is [:marbled(_, _), :pitted(_)]
+}
+
+test "a stripe is measured for a slant even if its bump came too late to tip it" {
+  set_time_limit(120s)
+  text = "2:00 begin\n2:01 hurry\n2:02 linger\n2:08 hurry\n2:15 bump\n2:15 linger\n2:21 hurry"
+  day = kitchen.cook(afternoon.parse(text), 9)
+  expect not day.traces[2].was_tipped
+  expect caption(day, 2).mark.contains(measured_slant(day.cake, 2))
 }
 
 test "a stripe that's rushed, knocked and left has all four sentences" {
