@@ -777,6 +777,52 @@ test "the saved seed is a plain number, and control characters are replaced as t
   })
 }
 
+test "direction marks are printed and saved as I wrote them, unlike overrides and isolates"
+    with scenarios {
+  set_time_limit(120s)
+  input = """
+    2:00 begin \u{5e9}\u{5dc}\u{5d5}\u{5dd}\u{200f}.
+    2:15 wait One\u{200e}.
+    2:30 wait \u{633}\u{644}\u{627}\u{645}\u{61c}.
+    2:45 wait Th\u{202e}ree.
+    3:00 wait Fo\u{2066}ur.
+    3:15 wait Fi\u{1b}ve.
+    3:30 wait Six.
+    3:45 wait Seven.
+    4:00 wait Eight.
+    5:00 arrive Mei.
+    """
+  stdout = """
+     5:00 pm  Mei.
+     4:00 pm  Eight.
+              No. 9, green. Level, and not a mark on it.
+     3:45 pm  Seven.
+              No. 8, white. Level, and not a mark on it.
+     3:30 pm  Six.
+              No. 7, pink. Level, and not a mark on it.
+     3:15 pm  Fi\u{fffd}ve.
+              No. 6, green. Level, and not a mark on it.
+     3:00 pm  Fo\u{fffd}ur.
+              No. 5, white. Level, and not a mark on it.
+     2:45 pm  Th\u{fffd}ree.
+              No. 4, pink. Level, and not a mark on it.
+     2:30 pm  \u{633}\u{644}\u{627}\u{645}\u{61c}.
+              No. 3, green. Level, and not a mark on it.
+     2:15 pm  One\u{200e}.
+              No. 2, white. Level, and not a mark on it.
+     2:00 pm  \u{5e9}\u{5dc}\u{5d5}\u{5dd}\u{200f}.
+              No. 1, pink. Level, and not a mark on it.
+    """
+  with_tool(() => {
+    expect run_command("- --out out", input: input) == CommandResult { stdout: stdout + "\n" }
+    expect read_file("out/captions.txt") == "An Afternoon in Nine Stripes, seed 9\n\n{stdout}\n"
+    svg = read_file("out/afternoon.svg") else panic("the film is saved")
+    for words in ["\u{5dd}\u{200f}.", "One\u{200e}.", "\u{645}\u{61c}."] {
+      expect svg.contains(words)
+    }
+  })
+}
+
 test "without --out, no captions are saved" with scenarios {
   set_time_limit(120s)
   with_tool(() => {
