@@ -2,7 +2,6 @@
 import cli
 import io
 import markup
-import printf
 import system
 import ./afternoon { BadLine }
 import ./film { Frame }
@@ -179,7 +178,7 @@ fn main() -> u8 {
   }
 
   day = kitchen.cook(remembered, options.seed)
-  lines = story.tell(day).map(line => printf.replace_control_chars(line))
+  lines = story.tell(day).map(line => transcript.printable(line))
   if options.out is some(folder) {
     save_folder(folder.path(), frames.all(day), transcript.document(options.seed, lines)) catch e {
       return io.report(3, "nine-stripes: {e}")

@@ -1,4 +1,6 @@
-// The file that keeps the printed captions with the pictures, under the title and the seed.
+// The captions as they're printed, and the file that keeps them with the pictures, under the title
+// and the seed.
+import printf
 
 const title: Str = "An Afternoon in Nine Stripes, seed "
 
@@ -6,6 +8,24 @@ const title: Str = "An Afternoon in Nine Stripes, seed "
 fn heading(seed: Int) -> Text { "{title}{seed}\n\n" }
 
 pub const longest_heading = heading(Int.min_value()).size
+
+spec fn is_replaced(c: Char) -> Bool {
+  is_control = c is '\u{0}'..='\u{1f}' | '\u{7f}'..='\u{9f}'
+  ends_line = c is '\u{2028}' | '\u{2029}'
+  is_embedding_or_override = c is '\u{202a}'..='\u{202e}'
+  is_isolate = c is '\u{2066}'..='\u{2069}'
+  stands_for_bad_byte = c is '\u{10fe80}'..='\u{10feff}'
+  is_control or ends_line or is_embedding_or_override or is_isolate or stands_for_bad_byte
+}
+
+// Makes a line safe to show in a terminal.
+pub fn printable(line: Str) -> Text uses nothing {
+  // Every other character is just as I wrote it.
+  claim result.chars.remaining()
+    == line.chars.remaining().map(c => if is_replaced(c) { '\u{fffd}' } else { c })
+
+  printf.replace_control_chars(line)
+}
 
 pub spec fn as_printed(lines: [Text]) -> [u8] { lines.flat_map(line => "{line}\n".bytes) }
 

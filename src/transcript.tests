@@ -3,6 +3,14 @@ expect document(9, [" 5:00 pm  “Nenek!”", " 2:00 pm  Go."])
 
 expect document(-1234567, []) == "An Afternoon in Nine Stripes, seed -1234567\n\n"
 
+test "printing keeps every letter, mark, space and invisible sign that can't upset a terminal" {
+  for code in 0xa0..0x10000 {
+    c = Char.of(u32(code)) else continue
+    if c is '\u{2028}'..='\u{202e}' | '\u{2066}'..='\u{2069}' { continue }
+    expect printable("a{c}.") == "a{c}."
+  }
+}
+
 fn is_known_by_its_start(file: Str) -> Bool { has_heading(file.bytes.first_items(longest_heading)) }
 
 test "any file of ours is known by its start" (seed: Int, lines: List<Text>) {
