@@ -89,8 +89,10 @@
 - A piece that's bending out of a pit may pass in front of the rim. One that's free hangs clear of
   the cake, flaps and all. The hand holds it by its right-hand tip.
 - A long caption is set in smaller type to fit the packet, however small. A long line with emoji,
-  or in another alphabet, may be squeezed or stretched too. The printed captions are whole, with
-  control characters replaced.
+  or in another alphabet, may be squeezed or stretched too. The printed captions are whole.
+- In what's printed, and so in `captions.txt`, U+FFFD replaces each control character, direction
+  embedding or override (U+202A to U+202E), isolate (U+2066 to U+2069), and private character from
+  U+10FE80 to U+10FEFF. The direction marks U+200E, U+200F and U+061C are printed and saved as I wrote them.
 - Saving replaces its own `afternoon.svg`, `captions.txt` and numbered frames, and removes all of its
   own frames that are numbered above this run's last. It touches nothing else there. It never writes
   `frame-000.svg`, `frame-0100.svg` or a number too large for 64 bits, so its pictures stay under those

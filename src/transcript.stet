@@ -1,6 +1,5 @@
 // The captions as they're printed, and the file that keeps them with the pictures, under the title
 // and the seed.
-import printf
 
 const title: Str = "An Afternoon in Nine Stripes, seed "
 
@@ -18,13 +17,27 @@ spec fn is_replaced(c: Char) -> Bool {
   is_control or ends_line or is_embedding_or_override or is_isolate or stands_for_bad_byte
 }
 
+spec fn shown(c: Char) -> Char {
+  if is_replaced(c) { '\u{fffd}' } else { c }
+}
+
+// These only lend their direction to the punctuation beside them, as an invisible letter would.
+fn is_direction_mark(c: Char) -> Bool { c is '\u{200e}' | '\u{200f}' | '\u{61c}' }
+
 // Makes a line safe to show in a terminal.
 pub fn printable(line: Str) -> Text uses nothing {
   // Every other character is just as I wrote it.
-  claim result.chars.remaining()
-    == line.chars.remaining().map(c => if is_replaced(c) { '\u{fffd}' } else { c })
+  claim result.chars.remaining() == line.chars.remaining().map(c => shown(c))
 
-  printf.replace_control_chars(line)
+  var text = ""
+  for c in line.chars {
+    invariant text.chars.remaining() + _rest.chars.remaining().map(one => shown(one))
+      == line.chars.remaining().map(one => shown(one))
+
+    text.push_char(if c.is_unsafe_to_print() and not is_direction_mark(c) { '\u{fffd}' } else { c })
+  }
+
+  text
 }
 
 pub spec fn as_printed(lines: [Text]) -> [u8] { lines.flat_map(line => "{line}\n".bytes) }
