@@ -55,8 +55,11 @@
   seconds of a bump's or a linger's minute, the moment begins with that ladle, and keeps its minute in
   the captions and on the clock in its frame, though the knock or the lingering starts up to 23 seconds
   into the next. So do later lines of that minute.
-- A lingering starts once the ladle is empty, 24 seconds after it tips. One minute is too short for
-  the lid to drip, and the drips of two minutes sometimes heal.
+- A lingering can't start until the ladle is empty, 24 seconds after it tips, when the lid goes on dry.
+  One minute at the window is too short for the lid to drip if it starts just then, as it does when it
+  starts its own stripe, and she doesn't go straight on to another lingering. If it starts later, the lid
+  already holds the steam since she last wiped it, so one minute can pit a stripe that hasn't set, as
+  with `2:00 begin` and `2:02 linger 1m`. The drips of two minutes sometimes heal.
 - A number straight after `linger` or `linger for` that's alone or has a unit of time, as in `45min` or
   `30 seconds`, is refused unless it's written like `45m`. Further on, only minutes and hours are
   refused. Digits, spaces and letters of any script count for that, and so do signs such as ² and ⑩.

@@ -96,6 +96,37 @@ test "she's at the window from when the ladle is empty, for just as long as I wr
   expect day.pours[4].time == day.pours[3].time + 24 + 60 * 21
 }
 
+// Whether a drop falls on wet batter by 2:15, when these lines follow "2:00 begin".
+fn is_dripped_on(lines: Str, seed: Int) -> Bool {
+  day = afternoon.parse("2:00 begin, {lines}, 2:15 wait".replace(", ", "\n"))
+  rehearse(plan.cues(day), [], seed).steamer.traces.any(one => one.was_dripped_on)
+}
+
+const minutes_from_the_ladle = [
+  "2:00 linger 1m",
+  "2:05 linger 1m",
+  "2:10 linger 1m",
+  "2:02 hurry, 2:02 linger 1m",
+  "2:10 bump, 2:10 linger 1m",
+  "2:10 linger 1m, 2:11 wait",
+  "2:10 linger 1m, 2:11 bump",
+  "2:10 linger 1m, 2:11 hurry, 2:11 linger 1m",
+]
+
+type MinuteFromTheLadle = Int where 0 <= it < minutes_from_the_ladle.size
+
+test "one minute at the window is safe if it starts as a ladle empties" (
+  at: MinuteFromTheLadle,
+  seed: Int,
+) {
+  set_time_limit(120s)
+  expect not is_dripped_on(minutes_from_the_ladle[at], seed)
+}
+
+test "one minute isn't safe if it starts later, or runs into another" {
+  expect is_dripped_on(each("2:02 linger 1m", "2:10 linger 1m, 2:11 linger 1m"), 9)
+}
+
 test "each stripe's bed is where the cake had set as the ladle tipped" {
   var kitchen = Kitchen.new(0, [], 1)
   for stripe, seconds in [600, 210, 24, 900, 330, 60, 900, 390, 24] {

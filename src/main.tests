@@ -204,6 +204,36 @@ test "the child waits out a long lingering on the last stripe" with scenarios {
   with_tool(() => expect_ending("3:45 wait Seven.\n4:00 linger 90m Rain.", captions))
 }
 
+test "one minute at the window can pit a stripe that it joins" with scenarios {
+  set_time_limit(120s)
+  stdout = """
+     3:34 pm  A small hand comes over the edge of the table.
+     3:05 pm  She scrapes the bowl, and saves the spoon for someone.
+              No. 9, green. Level, and not a mark on it.
+     2:57 pm  The light reaches the second row of tiles.
+              No. 8, white. Level, and not a mark on it.
+     2:48 pm  She rinses a spoon that was already clean.
+              No. 7, pink. Level, and not a mark on it.
+     2:40 pm  The clock is right. She has checked.
+              No. 6, green. Level, and not a mark on it.
+     2:32 pm  She moves the small chair nearer to the table.
+              No. 5, white. Level, and not a mark on it.
+     2:23 pm  She hums the first half of a song.
+              No. 4, pink. Level, and not a mark on it.
+     2:16 pm  Nothing on the road but the heat.
+              No. 3, green. Level, and not a mark on it.
+     2:10 pm  She sets out two cups, and then the good plate.
+              No. 2, white. It makes up for the one beneath.
+     2:02 pm  She lingers at the window.
+     2:00 pm  She pours the first pink, sure that it will be today.
+              No. 1, pink. Drips from the lid left 2 pits.
+    """
+  with_tool(() => {
+    expect run_command("-", input: "2:00 begin\n2:02 linger 1m\n")
+      == CommandResult { stdout: stdout + "\n" }
+  })
+}
+
 test "a wait leaves the last ladle for a later bump" with scenarios {
   set_time_limit(120s)
   lines = "3:45 wait Seven.\n4:00 wait Eight.\n4:15 bump The cat.\n5:00 wait Lamps."
