@@ -1,10 +1,6 @@
 # Notes
 
 ## Open questions
-- What if the folder already has a `captions.txt` that this program didn't save, such as one that I
-  wrote, or made with `> captions.txt`? The ticket says that a folder gains the file on its next run,
-  but rule 8 spares other people's files. For now rule 8 holds: the command names the file, changes
-  nothing, and exits with 3.
 - Should `linger a 45-minute wait` be refused? It gives minutes in figures (rule 11), but the owner's one
   simple rule allows only spaces between the figure and its unit. For now that rule decides, so these
   are words, and she lingers for ten minutes. `linger 45-minute wait` is refused, as it starts with them.
@@ -103,6 +99,8 @@
 - `captions.txt` is UTF-8, with a line feed after each line. It has the title and the seed, an empty
   line, and then what's printed. The seed is a plain whole number, as in `seed 7` or `seed -7`.
 - A `captions.txt` is this program's if its first two lines are just as a run with some seed writes them.
+  Any other, such as one that I wrote or made with `> captions.txt`, is named, nothing is changed, and the
+  exit code is 3.
 - The captions are saved after the pictures, and nothing is printed until all is saved. A run that fails
   partway can leave the old captions beside some new pictures, until the next run succeeds.
 - A link, a folder or an unreadable file with the name of a picture or the captions is refused like
