@@ -55,7 +55,7 @@ spec fn has_kept_the_words(options: Options) -> Bool {
   }
 }
 
-fn main() -> u8 {
+pub fn main() -> u8 {
   // A run with --out that succeeds has saved the title, its seed, and just what it printed. Reading
   // the options fails for --help, which also exits with 0.
   claim if result == 0 {
