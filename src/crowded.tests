@@ -127,10 +127,10 @@ fn expect_kept(text: Str, seed: Int) {
 // Most gaps are too short for a stripe to set, or only just long enough.
 const gaps = [0, 1, 7, 0, 3, 6, 35, 2, 5, 8, 12, 4]
 
-type Gap = Int where 0 <= it < gaps.size
-type Crowd = List<(Trouble, Gap)> where it.size <= 24
+type GapIndex = Int where 0 <= it < gaps.size
+type Crowd = List<(Trouble, GapIndex)> where it.size <= 24
 
-fn text_of(crowd: [(Trouble, Gap)], arrival: u8?) -> Text {
+fn text_of(crowd: [(Trouble, GapIndex)], arrival: u8?) -> Text {
   var lines = "1:00 pm begin [0]", time = 13 * clock.hour
   for at, (trouble, gap) in crowd {
     time = min(time + gaps[gap] * clock.minute, 19 * clock.hour)
@@ -152,13 +152,14 @@ test "any crowded afternoon is kept as I wrote it" (crowd: Crowd, arrival: u8?, 
 test "24 moments of every kind are kept as I wrote them" {
   set_time_limit(240s)
   stride = each(1, 7)
-  crowd = List.filled_by(24, at => (Trouble.all[at * stride % 5], Gap(at * stride % gaps.size)))
+  crowd =
+    List.filled_by(24, at => (Trouble.all[at * stride % 5], GapIndex(at * stride % gaps.size)))
   expect_kept(text_of(crowd, 0), 9)
 }
 
 test "a ladle isn't spare if taking it leaves her free for a later moment, with none to pour" {
   set_time_limit(240s)
-  crowd: List<(Trouble, Gap)> = [
+  crowd: List<(Trouble, GapIndex)> = [
     (:linger, 7),
     (:linger, 6),
     (:linger, 1),

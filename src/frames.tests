@@ -1,9 +1,8 @@
-import ./afternoon
 import ./remembered
 import ./tin { Color }
 import ./viewer { Bounds, Point, View, middle_of }
 
-fn eventful_day() -> Day { kitchen.cook(afternoon.parse(remembered.eventful), 1) }
+fn eventful_day() -> Day { remembered.cook(remembered.eventful) }
 
 // The box under the diagram has a heading, the words, and a remark.
 fn heading_and_words(view: View) -> Text {
@@ -134,7 +133,7 @@ const crowded: Str = """
 
 test "every moment has a frame to read on the way there, and another on the way back" {
   set_time_limit(120s)
-  frames = all(kitchen.cook(afternoon.parse(crowded), 1))
+  frames = all(remembered.cook(crowded))
   held = frames.filter(frame => frame.tenths == 40).map(frame => summary(frame))
   mine: List<Text> = [
     "2:00 PM · NO. 1, PINK: Go. ladle",
@@ -173,7 +172,7 @@ test "every moment has a frame to read on the way there, and another on the way 
 
 test "a knock that has to wait for the ladle keeps its minute, and the clock doesn't go back" {
   set_time_limit(120s)
-  day = kitchen.cook(afternoon.parse("2:00 begin\n2:00 hurry\n2:00 hurry\n2:00 bump Elbow."), 1)
+  day = remembered.cook("2:00 begin\n2:00 hurry\n2:00 hurry\n2:00 bump Elbow.")
   knock = day.scenes.find_where(scene => scene.event_count == 4) else panic("she knocks the tin")
   seen = all(day)[..knock + 2].map(frame => summary(frame))
   expect day.scenes[knock].time == clock.parse("2:01") + 12
@@ -185,7 +184,7 @@ test "a knock that has to wait for the ladle keeps its minute, and the clock doe
 test "moments have their frames after the flame is out, and a child who walks brings no bus" {
   set_time_limit(120s)
   lines = "3:05 hurry Phone.\n3:10 bump Cat.\n3:25 linger Dusk.\n3:30 arrive Mei."
-  frames = all(kitchen.cook(afternoon.parse("{remembered.all_stuck}\n{lines}"), 1))
+  frames = all(remembered.cook("{remembered.all_stuck}\n{lines}"))
   expect frames.filter(frame => frame.tenths == 40)[9..13].map(frame => summary(frame)) == [
     "3:05 PM · NO. 9, GREEN: Phone. running",
     "3:10 PM · NO. 9, GREEN: Cat. startled",
@@ -196,7 +195,7 @@ test "moments have their frames after the flame is out, and a child who walks br
 
 test "a stripe with every flaw has room for them under its moment" {
   set_time_limit(120s)
-  day = kitchen.cook(afternoon.parse(remembered.every_flaw), 9)
+  day = remembered.cook(remembered.every_flaw, seed: 9)
   scene = day.scenes.first_where(one => one.event_count == 4) else panic("she lingers")
   view = viewer.look(peeling(day, Piece { lowest: 0, highest: 1 }, scene, 100))
   expect view.lines_between(1040, 1200).join(" ") == story.caption(day, 1).mark

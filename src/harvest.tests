@@ -1,10 +1,9 @@
-import ./afternoon
 import ./remembered
 import ./tin { Color }
 import ./viewer { Bounds, Point }
 
 test "the harvest lists the moments from the last to the first" {
-  day = kitchen.cook(afternoon.parse("2:00 begin Early\n2:15 hurry Middle\n2:40 bump Late"), 1)
+  day = remembered.cook("2:00 begin Early\n2:15 hurry Middle\n2:40 bump Late")
   svg = draw(day).xml()
   places = [">Late<", ">Middle<", ">Early<"].filter_map(words => svg.find_bytes(words))
   expect places.size == 3 and places.is_sorted()
@@ -73,7 +72,7 @@ fn expect_laid_out(day: Day) {
 }
 
 test "each piece lies beside its own moments, and all the batter is there" {
-  expect_laid_out(kitchen.cook(afternoon.parse(remembered.eventful), 1))
+  expect_laid_out(remembered.cook(remembered.eventful))
 }
 
 test "nothing overlaps or leaves the packet, however the moments are crowded" {
@@ -85,5 +84,5 @@ test "nothing overlaps or leaves the packet, however the moments are crowded" {
     remembered.all_stuck + "\n2:09 {long}".repeat(16),
     remembered.every_flaw + "\n2:04 {long}".repeat(21),
   )
-  expect_laid_out(kitchen.cook(afternoon.parse(text), 9))
+  expect_laid_out(remembered.cook(text, seed: 9))
 }

@@ -1,16 +1,19 @@
 import ./clock
 import ./peel
-import ./remembered { Steps }
+import ./remembered { Steps, from_two }
 import ./tin { width }
 
-fn cooked(text: Str) -> Day { cook(afternoon.parse(text), 1) }
+// Runs an afternoon as far as my last moment, with none of her own stripes.
+fn rehearsed(text: Str, seed: Int = 1) -> Kitchen {
+  rehearse(plan.cues(afternoon.parse(text)), [], seed)
+}
 
 fn set_stripes(tin: Tin, x: Int) -> List<Int> {
   tin.columns[x].cells[..tin.columns[x].set_count].map(cell => Int(cell.stripe))
 }
 
 test "an undisturbed afternoon gives nine level stripes, which all peel" {
-  day = cooked("")
+  day = remembered.cook("")
   for x in 0..width {
     expect set_stripes(day.cake, x) == List.filled_by(90, y => y / 10)
   }
@@ -19,7 +22,7 @@ test "an undisturbed afternoon gives nine level stripes, which all peel" {
 }
 
 test "moments with room between them happen on time" {
-  day = cooked("2:00 begin\n2:15 hurry a\n2:40 linger 15m b\n3:00 bump c\n5:00 arrive")
+  day = remembered.cook("2:00 begin\n2:15 hurry a\n2:40 linger 15m b\n3:00 bump c\n5:00 arrive")
   remembered_pours = day.pours[1..].filter(pour => pour.manner != :quiet)
   expect remembered_pours.map(pour => clock.show(pour.time))
     == ["2:11 pm", "2:15 pm", "2:40 pm", "3:00 pm"]
@@ -27,21 +30,23 @@ test "moments with room between them happen on time" {
 }
 
 test "when no lull has room, her own stripes go last and the child waits" {
-  day = cooked("2:00 begin\n2:19 wait a\n2:38 wait b\n2:57 wait c\n3:16 wait d\n3:45 arrive")
+  day = remembered.cook(
+    "2:00 begin\n2:19 wait a\n2:38 wait b\n2:57 wait c\n3:16 wait d\n3:45 arrive"
+  )
   expect day.events[1..5].map(event => "{clock.show(day.pours[event.stripe].time)} {event.words}")
     == ["2:19 pm a", "2:38 pm b", "2:57 pm c", "3:16 pm d"]
   expect clock.show(day.harvest.at) == "4:18 pm"
 }
 
 test "a hurried stripe has set at the walls, and is stuck in the middle" {
-  day = cooked("2:00 begin\n2:15 hurry")
+  day = remembered.cook("2:00 begin\n2:15 hurry")
   heights = day.cake.beds[2].heights
   expect heights[0] == 20 and heights[width / 2] is none and heights[width - 1] == 20
 }
 
 test "the rules hold through any afternoon" (steps: Steps, seed: u8) {
   set_time_limit(120s)
-  day = cook(afternoon.parse(remembered.text(steps)), seed)
+  day = remembered.cook(remembered.text(steps), seed)
   expect day.cake.has_set()
 
   // What has set in one scene is still there in the next.
@@ -75,7 +80,7 @@ test "the rules hold through any afternoon" (steps: Steps, seed: u8) {
 }
 
 test "a hurry covers a stripe at three and a half minutes, and an early child waits for the cake" {
-  day = cooked("2:00 begin\n2:10 hurry\n2:11 arrive")
+  day = remembered.cook("2:00 begin\n2:10 hurry\n2:11 arrive")
   expect day.pours[2].time - day.pours[1].time == 210
 
   done = day.scenes.last_where(scene => scene.doing == :tending) else panic("she tends the cake")
@@ -85,7 +90,7 @@ test "a hurry covers a stripe at three and a half minutes, and an early child wa
 
 test "she's at the window from when the ladle is empty, for just as long as I wrote" {
   set_time_limit(120s)
-  day = cooked("2:00 begin\n2:10 linger 1m\n2:20 linger\n2:35 linger 21m\n2:56 wait")
+  day = remembered.cook("2:00 begin\n2:10 linger 1m\n2:20 linger\n2:35 linger 21m\n2:56 wait")
   for at, minutes in [1, 10, 21] {
     (poured, next) = (day.pours[at + 1].time, day.pours[at + 2].time)
     last_seen = day.scenes.last_where(scene => scene.doing == :at_window and scene.time <= next)
@@ -98,8 +103,7 @@ test "she's at the window from when the ladle is empty, for just as long as I wr
 
 // Whether a drop falls on wet batter by 2:15, when these lines follow "2:00 begin".
 fn is_dripped_on(lines: Str, seed: Int) -> Bool {
-  day = afternoon.parse("2:00 begin, {lines}, 2:15 wait".replace(", ", "\n"))
-  rehearse(plan.cues(day), [], seed).steamer.traces.any(one => one.was_dripped_on)
+  rehearsed(from_two("{lines}, 2:15 wait"), seed).steamer.traces.any(one => one.was_dripped_on)
 }
 
 const minutes_from_the_ladle = [
@@ -147,7 +151,7 @@ fn after_two(time: Int) -> Text { "{time / 60 - 14 * 60}:{(time % 60).zero_pad(2
 // When each of these lines happens after "2:00 begin", and to which stripe. The first sets at
 // 2:05:17.
 fn happenings(lines: Str) -> Text {
-  kitchen = rehearse(plan.cues(afternoon.parse("2:00 begin\n" + lines.replace(", ", "\n"))), [], 1)
+  kitchen = rehearsed(from_two(lines))
   kitchen.events[1..].map(event => "{after_two(event.time)} No. {event.stripe + 1}").join(", ")
 }
 
@@ -166,15 +170,14 @@ test happenings {
 }
 
 test "a wait that can't have a ladle joins the one that's poured ahead of a hurry" {
-  text = "2:00 begin\n2:08 wait\n2:10 hurry\n" + "2:11 bump\n".repeat(6)
-  kitchen = rehearse(plan.cues(afternoon.parse(text)), [], 1)
+  kitchen = rehearsed(from_two("2:08 wait, 2:10 hurry" + ", 2:11 bump".repeat(6)))
   expect kitchen.pours.map(pour => after_two(pour.time)) == ["0:00", "6:30", "10:00"]
   expect kitchen.events[..3].map(event => event.stripe) == [0, 1, 2]
 }
 
 // The first letter of each pour's manner, when these lines follow "2:00 begin".
 fn manners(lines: Str) -> Text {
-  day = cooked("2:00 begin\n" + lines.replace(", ", "\n"))
+  day = remembered.cook(from_two(lines))
   day.pours.map(pour => pour.manner.name[..1]).join("")
 }
 
@@ -194,27 +197,27 @@ test "her own stripes take the ladles that mine leave, and keep out of their way
 
 test "an arrival is early only in a minute before the one in which the cake is cool" {
   set_time_limit(120s)
-  cool_at = cooked(remembered.all_stuck).harvest.at
+  cool_at = remembered.cook(remembered.all_stuck).harvest.at
   expect cool_at % minute > 0
 
-  on_time = cooked("{remembered.all_stuck}\n{clock.show(cool_at)} arrive Mei.")
+  on_time = remembered.cook("{remembered.all_stuck}\n{clock.show(cool_at)} arrive Mei.")
   expect on_time.harvest == Memory { at: cool_at, words: "Mei." }
   expect on_time.events.all(event => event.cause != :arrival)
 
-  early = cooked("{remembered.all_stuck}\n{clock.show(cool_at - minute)} arrive Mei.")
+  early = remembered.cook("{remembered.all_stuck}\n{clock.show(cool_at - minute)} arrive Mei.")
   expect early.harvest == Memory { at: cool_at, words: "The cake is cool at last." }
   expect early.events.last() is some(event) and event.words == "Mei." and event.stripe == 8
 }
 
 test "an early child joins the newest stripe, and she leaves the window to cook on" {
-  day = cooked("2:00 begin\n2:10 linger 90m\n2:30 arrive Mei.")
+  day = remembered.cook("2:00 begin\n2:10 linger 90m\n2:30 arrive Mei.")
   expect day.events[2..4].map(event => (after_two(event.time), event.cause, event.stripe))
     == [("30:00", :arrival, 1), ("30:00", :hers, 2)]
 }
 
 test "a child who finds the cake cool doesn't wait for a lingering to end" {
   set_time_limit(120s)
-  day = cooked("{remembered.all_stuck}\n3:40 linger 90m\n3:45 arrive Mei.")
+  day = remembered.cook("{remembered.all_stuck}\n3:40 linger 90m\n3:45 arrive Mei.")
   expect day.harvest == Memory { at: clock.parse("3:45"), words: "Mei." }
 }
 
@@ -233,6 +236,6 @@ test "a ladle that's saved and left over goes to a wait, unless that would cost 
 test "a saved ladle that a later wait takes isn't left over" {
   set_time_limit(120s)
   waits = "2:10 wait, 2:20 wait, 2:30 wait, 2:40 wait, 2:50 wait, 3:00 wait, 3:10 wait"
-  day = cooked("2:00 begin, {waits}, 3:20 bump, 3:21 bump, 3:35 wait".replace(", ", "\n"))
+  day = remembered.cook(from_two("{waits}, 3:20 bump, 3:21 bump, 3:35 wait"))
   expect day.events[7..].map(event => event.ladles) == [0, 1, 0, 1]
 }

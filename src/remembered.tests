@@ -1,5 +1,12 @@
-// Generates afternoons for other tests, as the text that a user would write.
+// Afternoons for other tests, as the text that a user would write.
+import ./afternoon
 import ./clock
+import ./kitchen { Day }
+
+pub fn cook(written: Str, seed: Int = 1) -> Day { kitchen.cook(afternoon.parse(written), seed) }
+
+// Returns an afternoon of "2:00 begin" and then these lines, which are separated by commas.
+pub fn from_two(lines: Str) -> Text { "2:00 begin, {lines}".replace(", ", "\n") }
 
 pub table Trouble | act: Str     | stripes: Int {
   wait            | "wait"       | 1
@@ -10,8 +17,8 @@ pub table Trouble | act: Str     | stripes: Int {
 }
 
 // An interruption, and how many minutes after the one before it comes.
-pub data Step { trouble: Trouble, gap: Gap }
-pub type Gap = Int where 0 <= it <= 45
+pub data Step { trouble: Trouble, gap: GapMinutes }
+pub type GapMinutes = Int where 0 <= it <= 45
 pub type Steps = List<Step> where it.sum(step => step.trouble.stripes) <= 8
 
 // With at least this many minutes in each gap, there's room for every moment.

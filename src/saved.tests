@@ -3,8 +3,6 @@ import server/scenarios { CommandResult, read_file, run_command, write_file }
 import ./command { expect_ending, expect_told, seven_captions, seven_stripes, with_tool }
 import ./film
 import ./frames
-import ./kitchen
-import ./afternoon
 import ./leftovers { old_captions, old_picture }
 import ./remembered
 import ./story
@@ -36,7 +34,7 @@ fn expect_missing(path: Str) {
 
 test "it saves and prints the day that my afternoon and seed give, in order" with scenarios {
   set_time_limit(120s)
-  day = kitchen.cook(afternoon.parse(remembered.eventful), 4)
+  day = remembered.cook(remembered.eventful, seed: 4)
   pictures = frames.all(day)
   with_tool(() => {
     expect run_command("- --seed 4 --out out", input: remembered.eventful)

@@ -1,11 +1,9 @@
-import ./afternoon
-import ./kitchen
 import ./remembered
 import ./tin { Place, fully_cooked, steam_heat }
 import ./viewer { Point, View, in_tin, middle_of }
 
 test "a stuck piece gapes exactly where its lower stripe had set" {
-  cake = kitchen.cook(afternoon.parse("2:00 begin\n2:15 hurry"), 1).cake
+  cake = remembered.cook("2:00 begin\n2:15 hurry").cake
   piece = Piece { lowest: 1, highest: 2 }
   for x in 0..width {
     found = runs(cake, piece, x, true)
@@ -47,7 +45,7 @@ test "a piece of any thickness bends without folding over itself" {
   }
 }
 
-fn eventful_cake() -> Tin { kitchen.cook(afternoon.parse(remembered.eventful), 1).cake }
+fn eventful_cake() -> Tin { remembered.cook(remembered.eventful).cake }
 
 // The places that hold batter of some stripes. This goes by each cell's own stripe, where the
 // drawing goes by the beds.
@@ -139,7 +137,7 @@ fn is_held(cake: Tin, piece: Piece, percent: Int) -> Bool {
 }
 
 test "the hand holds a stripe that runs out before the right wall" {
-  cake = kitchen.cook(afternoon.parse("1:00 begin\n1:10 wait\n1:20 bump\n1:30 bump"), 1).cake
+  cake = remembered.cook("1:00 begin\n1:10 wait\n1:20 bump\n1:30 bump").cake
   expect not cake.columns[width - 1].cells.any(cell => cell.stripe == 3)
   for percent in [25, 60, 100] {
     expect is_held(cake, Piece { lowest: 2, highest: 2 }, percent)
@@ -182,7 +180,7 @@ test "the hand holds a wedge of any shape" (thin_end: Thickness, is_thin_on_righ
 
 test "the hand holds nine stripes that are stuck together" {
   set_time_limit(120s)
-  cake = kitchen.cook(afternoon.parse(remembered.all_stuck), 9).cake
+  cake = remembered.cook(remembered.all_stuck, seed: 9).cake
   for percent in [25, 60, 100] {
     expect is_held(cake, Piece { lowest: 0, highest: 8 }, percent)
   }

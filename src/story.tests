@@ -1,4 +1,3 @@
-import ./afternoon
 import ./peel
 import ./remembered { Steps }
 import ./tin { Tin }
@@ -53,7 +52,7 @@ fn expect_true_of_the_cells(day: Day) {
 }
 
 test "an eventful day is told with each flaw's side and size" {
-  day = kitchen.cook(afternoon.parse(remembered.eventful), 1)
+  day = remembered.cook(remembered.eventful)
   expect_true_of_the_cells(day)
   expect tell(day).map(line => "{line.trim()}") == [
     "3:00 pm  Child.",
@@ -77,7 +76,7 @@ test "an eventful day is told with each flaw's side and size" {
 }
 
 test "after two knocks in a row, the second wedge runs out before it reaches the wall" {
-  day = kitchen.cook(afternoon.parse("1:00 begin\n1:10 bump\n1:20 bump"), 0)
+  day = remembered.cook("1:00 begin\n1:10 bump\n1:20 bump", seed: 0)
   expect not day.cake.columns[0].cells.any(cell => cell.stripe == 2)
   expect caption(day, 2).mark == "Set on a slant, 5 mm higher on the right."
   expect_true_of_the_cells(day)
@@ -88,7 +87,7 @@ test "the day runs backward, and each mark is on the stripe of its moment" (
   seed: u8,
 ) {
   set_time_limit(120s)
-  day = kitchen.cook(afternoon.parse(remembered.text(steps, remembered.room)), seed)
+  day = remembered.cook(remembered.text(steps, remembered.room), seed)
   expect_true_of_the_cells(day)
   all = captions(day)
   expect all.map(one => Int(one.stripe)) == [8, 7, 6, 5, 4, 3, 2, 1, 0]
@@ -126,7 +125,7 @@ test "the lid is blamed for the hollows that its drips made, and not for a curl'
     ("2:20 wait\n2:23 hurry", false),
     ("2:20 linger\n2:25 hurry", true),
   )
-  day = kitchen.cook(afternoon.parse("2:00 begin\n{lines}"), 9)
+  day = remembered.cook("2:00 begin\n{lines}", seed: 9)
   dents = List.filled_by(144, x => Dent { x, height: 30 })
   hollows = pits_in(marks.find(day.cake, 2, Traces { was_dripped_on: true, dents }, has_bump: true))
   pits = pits_in(marks_on(day, 2))
@@ -143,7 +142,7 @@ fn pits_in(found: [Mark]) -> Int {
 test "a bump on another stripe doesn't make this one slanted" {
   set_time_limit(120s)
   text = "2:00 begin\n2:07 bump\n2:12 linger 1m\n2:17 bump\n2:21 hurry\n2:25 linger"
-  day = kitchen.cook(afternoon.parse(text), 9)
+  day = remembered.cook(text, seed: 9)
   expect measured_slant(day.cake, 3) == "Set on a slant, 2 mm higher on the left."
   expect marks_on(day, 3)[..] is [:marbled(_, _), :pitted(_)]
 }
@@ -151,19 +150,19 @@ test "a bump on another stripe doesn't make this one slanted" {
 test "a stripe is measured for a slant even if its bump came too late to tip it" {
   set_time_limit(120s)
   text = "2:00 begin\n2:01 hurry\n2:02 linger\n2:08 hurry\n2:15 bump\n2:15 linger\n2:21 hurry"
-  day = kitchen.cook(afternoon.parse(text), 9)
+  day = remembered.cook(text, seed: 9)
   expect not day.traces[2].was_tipped
   expect caption(day, 2).mark.contains(measured_slant(day.cake, 2))
 }
 
 test "a stripe that's rushed, knocked and left has all four sentences" {
-  day = kitchen.cook(afternoon.parse(remembered.every_flaw), 9)
+  day = remembered.cook(remembered.every_flaw, seed: 9)
   starts = caption(day, 1).mark.split_text(". ").map(sentence => "{sentence.first_bytes(7)}")
   expect starts == ["Marbled", "Drips f", "Set on ", "The two"]
 }
 
 test "nine stripes that are stirred together are marbled, and neither pitted nor slanted" {
   set_time_limit(120s)
-  day = kitchen.cook(afternoon.parse(remembered.all_stuck), 9)
+  day = remembered.cook(remembered.all_stuck, seed: 9)
   for stripe in 0..9 { expect marks_on(day, stripe)[..] is [:marbled(_, _)] }
 }
