@@ -91,6 +91,45 @@ test "a day can run from morning to midnight, if its times are clear" with scena
   with_tool(() => expect_told(input, stdout))
 }
 
+test "my lines all fall within one day" with scenarios {
+  with_tool(() => {
+    expect run_command("-", input: "11:30pm begin\n12:10am bump\n") == CommandResult {
+      exit_code: 1,
+      stderr: "nine-stripes: line 2: this is earlier than begin\n",
+    }
+  })
+}
+
+test "the cooking may run past midnight" with scenarios {
+  set_time_limit(120s)
+  input = """
+    11:30pm begin Go.
+    11:50pm linger 30m Fireworks.
+    """
+  stdout = """
+     1:28 am  A small hand comes over the edge of the table.
+    12:59 am  She scrapes the bowl, and saves the spoon for someone.
+              No. 9, green. Level, and not a mark on it.
+    12:51 am  The light reaches the second row of tiles.
+              No. 8, white. Level, and not a mark on it.
+    12:43 am  She rinses a spoon that was already clean.
+              No. 7, pink. Level, and not a mark on it.
+    12:35 am  The clock is right. She has checked.
+              No. 6, green. Level, and not a mark on it.
+    12:27 am  She moves the small chair nearer to the table.
+              No. 5, white. Level, and not a mark on it.
+    12:21 am  She hums the first half of a song.
+              No. 4, pink. It makes up for the one beneath.
+    11:50 pm  Fireworks.
+              No. 3, green. Drips from the lid left 6 pits.
+    11:40 pm  She sets out two cups, and then the good plate.
+              No. 2, white. Level, and not a mark on it.
+    11:30 pm  Go.
+              No. 1, pink. Level, and not a mark on it.
+    """
+  with_tool(() => expect_told(input, stdout))
+}
+
 test "the word for leads up to a length, or else stays in my words" with scenarios {
   set_time_limit(120s)
   captions = """
@@ -155,6 +194,33 @@ test "numbers that aren't a linger's length stay in my words" with scenarios {
      2:15 pm  for 20 minutes.
               No. 2, white. Level, and not a mark on it.
      2:00 pm  Go.
+              No. 1, pink. Level, and not a mark on it.
+    """
+  with_tool(() => expect_told(input, stdout))
+}
+
+test "a 45-minute wait is just words, in a file with a byte-order mark and CR LF" with scenarios {
+  set_time_limit(120s)
+  input = "\u{feff}# Sunday\r\n4:30 arrive Mei.\r\n\r\n3:20 BUMP The cat.\r\n3:40 linger a 45-minute wait\r\n"
+  stdout = """
+     4:30 pm  Mei.
+     3:51 pm  She scrapes the bowl, and saves the spoon for someone.
+              No. 9, green. It makes up for the one beneath.
+     3:40 pm  a 45-minute wait
+              No. 8, white. Drips from the lid left 5 pits.
+     3:30 pm  She rinses a spoon that was already clean.
+              No. 7, pink. It makes up for the one beneath.
+     3:20 pm  The cat.
+              No. 6, green. Set on a slant, 5 mm higher on the left.
+     3:10 pm  She moves the small chair nearer to the table.
+              No. 5, white. Level, and not a mark on it.
+     3:00 pm  She hums the first half of a song.
+              No. 4, pink. Level, and not a mark on it.
+     2:50 pm  Nothing on the road but the heat.
+              No. 3, green. Level, and not a mark on it.
+     2:40 pm  She sets out two cups, and then the good plate.
+              No. 2, white. Level, and not a mark on it.
+     2:30 pm  She pours the first pink, sure that it will be today.
               No. 1, pink. Level, and not a mark on it.
     """
   with_tool(() => expect_told(input, stdout))

@@ -27,6 +27,32 @@ test "the default afternoon has room for every moment" with scenarios {
   with_tool(() => expect_told("", stdout, arguments: ""))
 }
 
+test "an afternoon with no lines is all her own" with scenarios {
+  set_time_limit(120s)
+  stdout = """
+     3:33 pm  A small hand comes over the edge of the table.
+     3:05 pm  She scrapes the bowl, and saves the spoon for someone.
+              No. 9, green. Level, and not a mark on it.
+     2:56 pm  The light reaches the second row of tiles.
+              No. 8, white. Level, and not a mark on it.
+     2:48 pm  She rinses a spoon that was already clean.
+              No. 7, pink. Level, and not a mark on it.
+     2:40 pm  The clock is right. She has checked.
+              No. 6, green. Level, and not a mark on it.
+     2:32 pm  She moves the small chair nearer to the table.
+              No. 5, white. Level, and not a mark on it.
+     2:23 pm  She hums the first half of a song.
+              No. 4, pink. Level, and not a mark on it.
+     2:16 pm  Nothing on the road but the heat.
+              No. 3, green. Level, and not a mark on it.
+     2:10 pm  She sets out two cups, and then the good plate.
+              No. 2, white. Level, and not a mark on it.
+     2:00 pm  She pours the first pink, sure that it will be today.
+              No. 1, pink. Level, and not a mark on it.
+    """
+  with_tool(() => expect_told("", stdout))
+}
+
 // Which stripe each moment gets
 
 test "ties happen in written order, with begin first and arrive last" with scenarios {
@@ -171,6 +197,39 @@ test "once the ladles are gone, moments join the last stripe" with scenarios {
   with_tool(() => expect_told(input, stdout))
 }
 
+test "her own event is put off if a hurry would catch it wet" with scenarios {
+  set_time_limit(120s)
+  input = """
+    2:00 begin
+    2:03 hurry
+    2:03 hurry
+    2:04 hurry
+    2:05 hurry
+    2:39 hurry A taxi.
+    """
+  stdout = """
+     3:30 pm  A small hand comes over the edge of the table.
+     3:01 pm  She scrapes the bowl, and saves the spoon for someone.
+              No. 9, green. Level, and not a mark on it.
+     2:54 pm  The light reaches the second row of tiles.
+              No. 8, white. Level, and not a mark on it.
+     2:39 pm  A taxi.
+              No. 7, pink. Marbled with the green for 36 mm. The two won't part.
+              No. 6, green. Marbled with the pink for 36 mm.
+     2:05 pm  A bus stops outside.
+              No. 5, white. Marbled with the pink for 59 mm. The two won't part.
+     2:04 pm  A bus stops outside.
+              No. 4, pink. Marbled with the white for 59 mm. The two won't part.
+     2:03 pm  A bus stops outside.
+              No. 3, green. Marbled with the pink for 66 mm. The two won't part.
+     2:03 pm  A bus stops outside.
+              No. 2, white. Marbled with the green for 70 mm. The two won't part.
+     2:00 pm  She pours the first pink, sure that it will be today.
+              No. 1, pink. Marbled with the white for 62 mm.
+    """
+  with_tool(() => expect_told(input, stdout))
+}
+
 // When the child comes
 
 test "the child waits out a long lingering on the last stripe" with scenarios {
@@ -282,4 +341,37 @@ test "a stripe with a step near one end isn't called slanted, if the tin was nev
       and svg.contains("Marbled")
       and not svg.contains("slant")
   })
+}
+
+test "a knocked stripe whose ends are nearly level is only rippled" with scenarios {
+  set_time_limit(120s)
+  input = """
+    2:00 begin
+    2:15 bump
+    2:33 wait
+    2:35 bump
+    """
+  stdout = """
+     3:52 pm  A small hand comes over the edge of the table.
+     3:24 pm  She scrapes the bowl, and saves the spoon for someone.
+              No. 9, green. Level, and not a mark on it.
+     3:15 pm  The light reaches the second row of tiles.
+              No. 8, white. Level, and not a mark on it.
+     3:07 pm  She rinses a spoon that was already clean.
+              No. 7, pink. Level, and not a mark on it.
+     2:59 pm  The clock is right. She has checked.
+              No. 6, green. Level, and not a mark on it.
+     2:51 pm  She moves the small chair nearer to the table.
+              No. 5, white. Level, and not a mark on it.
+     2:43 pm  She hums the first half of a song.
+              No. 4, pink. It makes up for the one beneath.
+     2:35 pm  She turns too quickly, and knocks the steamer.
+     2:33 pm  She listens for the gate.
+              No. 3, green. Barely rippled.
+     2:15 pm  She turns too quickly, and knocks the steamer.
+              No. 2, white. Set on a slant, 5 mm higher on the left.
+     2:00 pm  She pours the first pink, sure that it will be today.
+              No. 1, pink. Level, and not a mark on it.
+    """
+  with_tool(() => expect_told(input, stdout))
 }

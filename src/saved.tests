@@ -47,6 +47,58 @@ test "it saves and prints the day that my afternoon and seed give, in order" wit
   })
 }
 
+test "a lifted stripe has frames for all of its moments, from the latest back" with scenarios {
+  set_time_limit(120s)
+  input = """
+    2:00 begin Go.
+    2:01 wait One.
+    2:01 wait Two.
+    2:02 wait Three.
+    2:02 wait Four.
+    2:03 wait Five.
+    """
+  stdout = """
+     3:33 pm  A small hand comes over the edge of the table.
+     3:05 pm  She scrapes the bowl, and saves the spoon for someone.
+              No. 9, green. Level, and not a mark on it.
+     2:56 pm  The light reaches the second row of tiles.
+              No. 8, white. Level, and not a mark on it.
+     2:48 pm  She rinses a spoon that was already clean.
+              No. 7, pink. Level, and not a mark on it.
+     2:40 pm  The clock is right. She has checked.
+              No. 6, green. Level, and not a mark on it.
+     2:32 pm  She moves the small chair nearer to the table.
+              No. 5, white. Level, and not a mark on it.
+     2:23 pm  She hums the first half of a song.
+              No. 4, pink. Level, and not a mark on it.
+     2:16 pm  Nothing on the road but the heat.
+              No. 3, green. Level, and not a mark on it.
+     2:10 pm  She sets out two cups, and then the good plate.
+              No. 2, white. Level, and not a mark on it.
+     2:03 pm  Five.
+     2:02 pm  Four.
+     2:02 pm  Three.
+     2:01 pm  Two.
+     2:01 pm  One.
+     2:00 pm  Go.
+              No. 1, pink. Level, and not a mark on it.
+    """
+
+  // The latest moment also has the two frames in which the stripe is partly lifted.
+  lifted = ["Five.", "Five.", "Five.", "Four.", "Three.", "Two.", "One.", "Go."]
+  with_tool(() => {
+    expect_told(input, stdout, "- --out out")
+    for at, words in lifted {
+      svg = read_file(frame_file(154 + at)) else panic("the frame is saved")
+      expect svg.contains("· NO. 1, PINK<")
+      expect lifted.all(other => svg.contains(">{other}<") == (other == words))
+    }
+
+    expect read_file(frame_file(153)) is some(svg) and svg.contains("· NO. 2, WHITE<")
+    expect read_file(frame_file(162)) is some(svg) and svg.contains("THE CROP")
+  })
+}
+
 test "it saves numbered frames, and clears only those left from a longer afternoon" with scenarios {
   set_time_limit(120s)
   old_frame = old_picture()
@@ -227,6 +279,20 @@ test "a captions.txt of my own is in the way, even if it's the afternoon" with s
 
     expect read_file("out/captions.txt") == "2:00 begin Go.\n"
     expect read_file(frame_file(1)) is none
+  })
+}
+
+test "a folder with a captions.txt of my own is left unchanged" with scenarios {
+  set_time_limit(120s)
+  mine = "Mei, age six, with the green stripe.\n"
+  with_tool(() => {
+    write_file("out/captions.txt", mine)
+    result = run_command("--out out")
+    expect result.exit_code == 3 and result.stdout == "" and result.stderr.contains("captions.txt")
+    expect read_file("out/captions.txt") == mine
+    scenarios.main_host().edit_disk(disk => {
+      expect disk.files.keys().filter(path => path.contains("out/")).size == 1
+    })
   })
 }
 

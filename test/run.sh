@@ -56,3 +56,9 @@ done
 # Once it's out of the way, the next run replaces or clears all of the older files.
 "$PROGRAM" --out stuck > /dev/null
 diff -r first stuck
+
+# If standard output can't be written, it says so.
+status=0
+"$PROGRAM" >&- 2> complaint || status=$?
+test "$status" -eq 101
+grep -q 'standard output' complaint
