@@ -1,9 +1,7 @@
 // An afternoon as someone remembers it, and the file that it's written in.
 import unicode
 import ./clock
-
-// She can stay at the window for anything up to the whole afternoon, from noon to six.
-pub type Minutes = Int where 1 <= it <= 360
+import ./length { Minutes }
 
 pub type Act = wait | hurry | linger(Minutes) | bump
 
@@ -42,7 +40,6 @@ pub data BadLine { number: Int, problem: Problem }
 type Kind = begin | interrupt(Act) | arrive
 data Line { number: Int, at: Int, kind: Kind, words: Text }
 
-const usual_linger = 10
 const most_interruptions = 24
 
 table usual_words(kind: Kind) -> Str {
@@ -54,81 +51,43 @@ table usual_words(kind: Kind) -> Str {
   :arrive                => "A small hand comes over the edge of the table."
 }
 
-fn is_minutes_or_hours(word: Str) -> Bool {
-  word is "m" | "min" | "mins" | "minute" | "minutes" | "h" | "hr" | "hrs" | "hour" | "hours"
-}
-
-fn is_unit_of_time(word: Str) -> Bool {
-  is_minutes_or_hours(word) or word is "s" | "sec" | "secs" | "second" | "seconds"
-}
-
-// Whether the text starts as "45min", "1.5 hours" or a bare "45" does, and "3 crows" doesn't.
-fn starts_with_length(text: Str) -> Bool {
-  (number, rest) = unicode.split_prefix_where(text, c => c is '0'..='9' | '.' | '-' | '+' | '~')
-  (unit, _) = unicode.split_prefix_where(unicode.trim(rest), c => unicode.script(c) == :latin)
-  number.bytes.any(c => c.is_digit()) and (rest.is_empty() or is_unit_of_time(unit.lower_ascii()))
-}
-
-// Whether this is a digit of any script, or a sign for a number, such as ½.
-fn is_figure(c: Char) -> Bool { unicode.category(c) is :decimal_number | :other_number }
-
-// Whether the text has minutes or hours in figures anywhere, as "about 1½ hours" does, and
-// "3 hens" doesn't.
-fn mentions_length(text: Str) -> Bool {
-  unicode.split_where(text, is_figure)[1..].any(after_figure => {
-    (word, _) = unicode.split_prefix_where(unicode.trim(after_figure), unicode.is_letter)
-    is_minutes_or_hours(word.lower_ascii())
-  })
-}
-
-// Takes a length such as "12m" or "for 12m" from the front of the words, if there is one. One
-// that's written any other way is refused, or she would linger for the wrong time.
-fn take_minutes(edit words: Deque<Text>) -> Minutes {
-  has_for = words.first()?.lower_ascii() is some("for")
-  rest = words.map(word => word)[if has_for { 1 } else { 0 }..].join(" ")
-  if not starts_with_length(rest) {
-    if mentions_length(rest) { fail Problem.bad_minutes }
-    return usual_linger
-  }
-
-  if has_for { _ = words.pop_front() }
-  length = words[0].lower_ascii()
-  number = length.strip_suffix("m")?.to_int() else fail Problem.bad_minutes
-  _ = words.pop_front()
-  Minutes.of(number) else fail Problem.bad_minutes
-}
-
-fn take_time(edit words: Deque<Text>) -> Int {
-  var text = words.pop_front() else fail Problem.bad_time
-  if words.first()?.lower_ascii() is some("am" | "pm") and words.pop_front() is some(suffix) {
-    text.add(suffix)
-  }
-
-  clock.parse(text) catch e {
+// Splits a line's words into its time, such as "2:40" or "9:30 am", and the rest.
+fn split_time(words: [Str]) -> (Int, [Str]) {
+  size = if words.get(1)?.lower_ascii() is some("am" | "pm") { 2 } else { 1 }
+  time = clock.parse(words.first_items(size).join("")) catch e {
     match e {
       :malformed => fail Problem.bad_time
       :unclear => fail Problem.unclear_time
     }
   }
+
+  (time, words[size..])
+}
+
+// Splits what follows the time into what she does, and my own words for it.
+fn split_kind(words: [Str]) -> (Kind, [Str]) {
+  name = words.first() else fail Problem.bad_act
+  rest = words[1..]
+  match name.lower_ascii() {
+    "begin" => (:begin, rest)
+    "wait" => (:interrupt(:wait), rest)
+    "hurry" => (:interrupt(:hurry), rest)
+    "linger" => {
+      (minutes, own_words) = length.split(rest) else fail Problem.bad_minutes
+      (:interrupt(:linger(minutes)), own_words)
+    }
+    "bump" => (:interrupt(:bump), rest)
+    "arrive" => (:arrive, rest)
+    else => fail Problem.bad_act
+  }
 }
 
 fn parse_line(number: Int, text: Str) -> Line {
-  var words = Deque<Text>()
-  for word in text.words() { words.push_back(word) }
-  at = take_time(edit words)
-  name = words.pop_front() else fail Problem.bad_act
-  kind: Kind = match name.lower_ascii() {
-    "begin" => :begin
-    "wait" => :interrupt(:wait)
-    "hurry" => :interrupt(:hurry)
-    "linger" => :interrupt(:linger(take_minutes(edit words)))
-    "bump" => :interrupt(:bump)
-    "arrive" => :arrive
-    else => fail Problem.bad_act
-  }
-
-  own_words = words.map(word => word).join(" ")
-  Line { number, at, kind, words: if own_words.is_empty() { usual_words(kind) } else { own_words } }
+  all_words = text.words().list()
+  (at, after_time) = split_time(all_words)
+  (kind, own_words) = split_kind(after_time)
+  words: Text = if own_words.is_empty() { usual_words(kind) } else { own_words.join(" ") }
+  Line { number, at, kind, words }
 }
 
 fn is_line_end(c: Char) -> Bool { c is '\n' | '\r' | '\u{85}' | '\u{2028}' | '\u{2029}' }
@@ -181,18 +140,19 @@ pub fn parse(text: Str) -> Afternoon uses nothing {
   }
 
   claim if succeeds { result.interruptions.size <= 24 }
-  claim if succeeds {
-    every one in result.interruptions { result.beginning.at <= one.at <= result.arrival.at }
-  }
-
-  claim if succeeds { result.interruptions.map(one => one.at).is_sorted() }
   claim if succeeds { is_in_order(result) }
 
   lines = parse_lines(text)
   beginning = only(lines, :begin, usual_start(lines))
   arrival = only(lines, :arrive, lines.last()?.at else beginning.at)
   var interruptions = List<Interruption>()
-  for line in lines {
+  for at, line in lines {
+    invariant interruptions.is_empty()
+      or (at > 0 and interruptions[interruptions.size - 1].at <= lines[at - 1].at)
+    invariant every place in 1..interruptions.size {
+      interruptions[place - 1].at <= interruptions[place].at
+    }
+
     if line.at < beginning.at { fail BadLine { number: line.number, problem: :before_begin } }
     if line.at > arrival.at { fail BadLine { number: line.number, problem: :after_arrive } }
     :interrupt(act) = line.kind else continue
