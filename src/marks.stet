@@ -1,5 +1,6 @@
-// Reads the marks in a finished cake. It finds them in the cells, so it can't report a flaw that
-// the simulation didn't make.
+// Reads the marks in a finished cake. It finds each flaw in the cells, so it can't report one that
+// the simulation didn't make. But the cells can't say what caused a hollow or uneven ends, so pits
+// also need the stripe's traces of drips, and a slant needs a bump among its moments.
 import ./tin { Column, Stripe, Tin, width }
 import ./traces { Traces, pit_depth }
 
@@ -33,22 +34,22 @@ pub spec fn has_pit(cake: Tin, stripe: Int) -> Bool {
 }
 
 // Whether some of `lower` lies above some of the next stripe.
-pub spec fn is_jumbled(column: Column, lower: Int) -> Bool {
+pub spec fn is_marbled(column: Column, lower: Int) -> Bool {
   any y in 0..column.cells.size {
     column.cells[y].stripe == lower
       and any under in 0..y { column.cells[under].stripe == lower + 1 }
   }
 }
 
-pub spec fn jumbled_columns(cake: Tin, lower: Int) -> Int {
-  cake.columns.count(column => is_jumbled(column, lower))
+pub spec fn marbled_columns(cake: Tin, lower: Int) -> Int {
+  cake.columns.count(column => is_marbled(column, lower))
 }
 
 // What the cells must be like for a stripe to be given each mark.
 pub spec fn shows(cake: Tin, stripe: Int, mark: Mark) -> Bool {
   match mark {
     :marbled(other, span) => {
-      (other - stripe).abs() == 1 and span > 0 and span == jumbled_columns(cake, min(stripe, other))
+      (other - stripe).abs() == 1 and span > 0 and span == marbled_columns(cake, min(stripe, other))
     }
     :pitted(pits) => pits > 0 and has_pit(cake, stripe)
     :slanted(rise) =>
@@ -70,7 +71,7 @@ fn is_flat(heights: [Int]) -> Bool { heights.all(height => height == heights[0])
 
 // Counts the columns in which some of `lower` lies above some of the next stripe.
 fn marbled_span(cake: Tin, lower: Int) -> Int {
-  claim result == jumbled_columns(cake, lower)
+  claim result == marbled_columns(cake, lower)
 
   cake.columns.count(column => {
     column.cells.find_where(cell => cell.stripe == lower + 1) is some(y)
@@ -105,11 +106,27 @@ fn count_pits(heights: [Int], is_from_lid: fn(Int) -> Bool) -> Int {
   pits
 }
 
-fn marbling(cake: Tin, stripe: Stripe) -> Mark? {
-  above = marbled_span(cake, stripe)
-  if above > 0 { return :marbled(stripe + 1, above) }
-  below = marbled_span(cake, stripe - 1)
-  if below > 0 { :marbled(stripe - 1, below) } else { none }
+// A stripe that's marbled both ways names the one above. `span_above` is its span with that one.
+fn marbling(cake: Tin, stripe: Stripe, span_above: Int) -> Mark? {
+  if span_above > 0 { return :marbled(stripe + 1, span_above) }
+  span_below = marbled_span(cake, stripe - 1)
+  if span_below > 0 { :marbled(stripe - 1, span_below) } else { none }
+}
+
+// Marbling or a knock can leave hollows too, and then only those with a drop's dent in them count.
+fn pitting(heights: [Int], traces: Traces, is_marbled_above: Bool) -> Mark? {
+  if not traces.was_dripped_on { return none }
+  needs_dent = traces.was_tipped or is_marbled_above
+  pits = count_pits(heights, x => not needs_dent or traces.dents.any(dent => dent.x == x))
+  if pits > 0 { :pitted(pits) } else { none }
+}
+
+// Measures a stripe that has a bump. If that came too late to tip it, uneven ends are put down to
+// any marbling above.
+fn slant(heights: [Int], traces: Traces, is_marbled_above: Bool) -> Mark? {
+  if is_marbled_above and not traces.was_tipped { return none }
+  rise = heights[width - 1] - heights[0]
+  if rise.abs() >= least_slant { :slanted(rise) } else { none }
 }
 
 // Returns each kind of flaw that a stripe has: marbling, pits and then a slant. One that has none
@@ -118,31 +135,21 @@ fn marbling(cake: Tin, stripe: Stripe) -> Mark? {
 pub fn find(cake: Tin, stripe: Stripe, traces: Traces, has_bump: Bool) -> List<Mark> {
   claim result.size > 0 and every mark in result { shows(cake, stripe, mark) }
   claim (result[0] is :marbled(_, _))
-    == (jumbled_columns(cake, stripe) + jumbled_columns(cake, stripe - 1) > 0)
+    == (marbled_columns(cake, stripe) + marbled_columns(cake, stripe - 1) > 0)
   claim (result[result.size - 1] is :slanted(_))
     == (has_bump
       and (top(cake, stripe, width - 1) - top(cake, stripe, 0)).abs() >= 4
-      and (traces.was_tipped or jumbled_columns(cake, stripe) == 0))
+      and (traces.was_tipped or marbled_columns(cake, stripe) == 0))
   claim every mark in result { mark is not :slanted(_) or has_bump }
 
   // The lid isn't blamed unless a drop fell on this very stripe.
   claim every mark in result { mark is not :pitted(_) or traces.was_dripped_on }
 
+  (heights, span_above) = (surface(cake, stripe), marbled_span(cake, stripe))
   var flaws = List<Mark>()
-  if marbling(cake, stripe) is some(mark) { flaws.push(mark) }
-
-  // A curl or a knock can leave hollows too, and then only those with a drop's dent in them count.
-  heights = surface(cake, stripe)
-  is_curled = marbled_span(cake, stripe) > 0
-  is_disturbed = traces.was_tipped or is_curled
-  pits = count_pits(heights, x => not is_disturbed or traces.dents.any(dent => dent.x == x))
-  if traces.was_dripped_on and pits > 0 { flaws.push(:pitted(pits)) }
-
-  // Curls, above or below, can leave the two ends uneven, though the stripe never lay on a slant.
-  rise = heights[width - 1] - heights[0]
-  if has_bump and rise.abs() >= least_slant and (traces.was_tipped or not is_curled) {
-    flaws.push(:slanted(rise))
-  }
+  if marbling(cake, stripe, span_above) is some(mark) { flaws.push(mark) }
+  if pitting(heights, traces, span_above > 0) is some(mark) { flaws.push(mark) }
+  if has_bump and slant(heights, traces, span_above > 0) is some(mark) { flaws.push(mark) }
 
   if not flaws.is_empty() { return flaws }
   if not is_flat(heights) { return [:rippled] }

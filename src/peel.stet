@@ -1,14 +1,8 @@
 // How the finished slice comes apart.
-import ./tin { Bed, Cell, Stripe, Tin, is_firm, stripe_count, width }
+import ./tin { Cell, Stripe, Tin, is_firm, stripe_count, width }
 
 // The stripes from `lowest` to `highest`, which come away together.
 pub data Piece { lowest: Int, highest: Int }
-
-fn parts_everywhere(bed: Bed) -> Bool {
-  claim result == is_firm(bed)
-
-  bed.heights.all(height => height is not none)
-}
 
 // Returns the pieces in the order that they're lifted.
 pub fn pieces(tin: Tin) -> List<Piece> {
@@ -25,7 +19,7 @@ pub fn pieces(tin: Tin) -> List<Piece> {
 
   var found = List<Piece>(), highest = tin.beds.size - 1
   for stripe in reverse 0..tin.beds.size {
-    if stripe == 0 or parts_everywhere(tin.beds[stripe]) {
+    if stripe == 0 or not tin.beds[stripe].is_stuck() {
       found.push(Piece { lowest: stripe, highest })
       highest = stripe - 1
     }

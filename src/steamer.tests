@@ -39,7 +39,7 @@ test "a knock leaves a wedge, and the next ladle levels it" {
   expect steamer.tin.columns.all(column => column.cells.size == 20)
 }
 
-fn Steamer.count_jumbled_columns(self) -> Int {
+fn Steamer.count_marbled_columns(self) -> Int {
   @tin.columns.count(column => not column.cells.map(cell => cell.stripe).is_sorted())
 }
 
@@ -54,8 +54,8 @@ test "the same pour marbles wet batter, and leaves set batter alone" (seed: u8) 
   hurried.run_until_set()
   patient.tip_ladle()
   patient.run_until_set()
-  expect hurried.count_jumbled_columns() > width / 3
-  expect patient.count_jumbled_columns() == 0
+  expect hurried.count_marbled_columns() > width / 3
+  expect patient.count_marbled_columns() == 0
 }
 
 fn Steamer.is_level(self) -> Bool { @tin.columns.all(column => column.cells.size == ladle_depth) }

@@ -35,7 +35,7 @@ fn marks_on(day: Day, stripe: Stripe) -> List<Mark> {
   claim if any event in day.events { event.stripe == stripe and event.cause == :mine(:bump) } {
     (result[result.size - 1] is :slanted(_))
       == ((marks.top(day.cake, stripe, width - 1) - marks.top(day.cake, stripe, 0)).abs() >= 4
-        and (day.traces[stripe].was_tipped or marks.jumbled_columns(day.cake, stripe) == 0))
+        and (day.traces[stripe].was_tipped or marks.marbled_columns(day.cake, stripe) == 0))
   }
 
   has_bump = day.events.any(event => event.stripe == stripe and event.cause == :mine(:bump))
@@ -54,7 +54,7 @@ pub fn caption(day: Day, stripe: Stripe) -> Caption {
 
   events = day.events.filter(event => event.stripe == stripe).reversed()
   var mark = flaws(day, stripe)
-  if day.cake.beds[stripe].heights.has(none) { mark.add(" The two won't part.") }
+  if day.cake.beds[stripe].is_stuck() { mark.add(" The two won't part.") }
   Caption { stripe, events, mark }
 }
 

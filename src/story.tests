@@ -117,7 +117,7 @@ test "the day runs backward, and each mark is on the stripe of its moment" (
   }
 }
 
-test "the lid is blamed for the hollows that its drips made, and not for a curl's or a knock's" {
+test "the lid is blamed for the hollows that its drips made, and not for marbling's or a knock's" {
   set_time_limit(120s)
   (lines, has_drips) = each(
     ("2:20 wait\n2:21 bump", false),

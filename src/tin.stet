@@ -51,6 +51,13 @@ pub spec fn is_firm(bed: Bed) -> Bool {
   every x in 0..width { bed.heights[x] is not none }
 }
 
+// Whether the stripe that was poured on this is stuck to the one below, in any column.
+pub fn Bed.is_stuck(self) -> Bool {
+  claim result == not is_firm(self)
+
+  @heights.has(none)
+}
+
 // Whether this is what a stripe would be poured on, with the tin as it is.
 pub spec fn is_bed_of(bed: Bed, tin: Tin) -> Bool {
   every x in 0..width {
