@@ -33,8 +33,6 @@ type Kitchen {
   pours: List<Pour> = [],
   events: List<Event> = [],
   scenes: List<Scene> = [],
-  // The places among my moments of those that she was free to pour for, but had too few ladles.
-  went_short: List<Int> = [],
   diary: ProofOnly<Diary>,
 }
   claim @diary.end() == @time and @pours.size <= stripe_count
@@ -52,6 +50,10 @@ type Kitchen {
       and not @steamer.is_pouring()
       and @pours[stripe_count - 1].time + pour_seconds <= time
   }
+
+// The ladles that one of my moments took. It `went_short` if she was free to pour more for it, but
+// had none to spare.
+data Share { ladles: Int = 0, went_short: Bool = false }
 
 // No event has happened, and she has been at the window just until she was due back.
 spec fn only_cooked(before: Kitchen, after: Kitchen) -> Bool {
@@ -241,40 +243,39 @@ fn when_free(kitchen: Kitchen, deadline: Int) -> Kitchen? {
   if later.time < deadline { later } else { none }
 }
 
-// Starts a stripe for the first of these moments if she can, and returns how many ladles that took.
-fn Kitchen.pour_when_free(edit self, coming: [Cue]) -> Int {
+// Starts a stripe for the first of these moments if she can. The first pour always has a ladle.
+fn Kitchen.pour_when_free(edit self, coming: [Cue]) -> Share {
   proved require coming.size > 0 and is_in_time_for(self, coming[0].at)
   claim only_cooked(old self, self) and is_in_time_for(self, coming[0].at) and @pours.size > 0
 
-  later = when_free(self, coming[0].at + minute) else return 0
+  later = when_free(self, coming[0].at + minute) else return Share {}
   if not @pours.is_empty() and not plan.has_ladle(coming, @ladles_left()) {
-    @went_short.push(@my_events().size)
-    return 0
+    return Share { went_short: true }
   }
 
   self = later
   @tip_ladle(:patient)
-  1
+  Share { ladles: 1 }
 }
 
-// Returns how many ladles the hurry took, counting one that she poured ahead of it.
-fn Kitchen.hurry(edit self, deadline: Int) -> Int {
+// Rushes a ladle onto the cake before the deadline. If the cake has set, she wants to pour another
+// ahead of it, so that it lands on a wet stripe.
+fn Kitchen.hurry(edit self, deadline: Int) -> Share {
   proved require is_in_time_for(self, deadline - minute) and @back_at <= @time
   claim only_cooked(old self, self) and is_in_time_for(self, deadline - minute) and @pours.size > 0
 
-  if @time + @steamer.seconds_to_pour >= deadline { return 0 }
-  needed = if @is_free() and @time + pour_seconds < deadline { 2 } else { 1 }
-  if @ladles_left() < needed {
-    @went_short.push(@my_events().size)
-    if @ladles_left() == 0 { return 0 }
-  } else if needed == 2 {
-    @tip_ladle(:ahead)
-  }
+  if @time + @steamer.seconds_to_pour >= deadline { return Share {} }
+  if @ladles_left() == 0 { return Share { went_short: true } }
 
-  ladles = if @pours.last()?.manner == :ahead { 2 } else { 1 }
+  wants_one_ahead = @is_free() and @time + pour_seconds < deadline
+  went_short = wants_one_ahead and @ladles_left() == 1
+  if wants_one_ahead and not went_short { @tip_ladle(:ahead) }
+
+  // The one ahead is the hurry's too, whether she poured it just now or earlier, in `carry_on`.
+  has_one_ahead = @pours.last()?.manner == :ahead
   @empty_ladle()
   @tip_ladle(:rushed)
-  ladles
+  Share { ladles: if has_one_ahead { 2 } else { 1 }, went_short }
 }
 
 fn Kitchen.leave_window(edit self) {
@@ -295,7 +296,7 @@ fn Kitchen.carry_on_until_due(edit self, coming: [Cue]) {
 }
 
 // Lets the first of these moments happen.
-fn Kitchen.attend(edit self, coming: [Cue]) {
+fn Kitchen.attend(edit self, coming: [Cue]) -> Share {
   proved require coming.size > 0 and is_in_time_for(self, coming[0].at) and follows_my_lines(self)
   proved require @time >= coming[0].at and (@pours.size > 0 or coming[0].cause != :arrival)
   proved require coming[0].cause != :hers
@@ -306,11 +307,10 @@ fn Kitchen.attend(edit self, coming: [Cue]) {
   cue = coming[0]
   start = @time
   if cue.cause != :mine(:wait) { @leave_window() }
-  var ladles = 0
-  if cue.cause == :mine(:hurry) {
-    ladles = @hurry(cue.at + minute)
-  } else if cue.cause != :arrival {
-    ladles = @pour_when_free(coming)
+  share = match cue.cause {
+    :mine(:hurry) => @hurry(cue.at + minute)
+    :arrival => Share {}
+    else => @pour_when_free(coming)
   }
 
   if cue.cause is :mine(:bump) {
@@ -321,7 +321,8 @@ fn Kitchen.attend(edit self, coming: [Cue]) {
     @back_at = @time + minutes * minute
   }
 
-  @record(cue, start, ladles)
+  @record(cue, start, share.ladles)
+  share
 }
 
 // Cooks on after my last moment, until the child comes or there's nothing left to do.
@@ -373,7 +374,7 @@ pub fn cook(day: Afternoon, seed: Int) -> Day uses nothing {
   kitchen.wait_for_child(day)
   is_cool_in_time = kitchen.cool_at is some(time) and time < day.arrival.at + minute
   is_early = day.is_arrival_written and not is_cool_in_time
-  if is_early { kitchen.attend([plan.arrival_cue(day)]) }
+  if is_early { _ = kitchen.attend([plan.arrival_cue(day)]) }
   kitchen.wait_for_cake()
 
   words = if is_early { "The cake is cool at last." } else { day.arrival.words }

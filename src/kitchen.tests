@@ -5,7 +5,7 @@ import ./tin { width }
 
 // Runs an afternoon as far as my last moment, with none of her own stripes.
 fn rehearsed(text: Str, seed: Int = 1) -> Kitchen {
-  rehearse(plan.cues(afternoon.parse(text)), [], seed)
+  rehearse(plan.cues(afternoon.parse(text)), [], seed).kitchen
 }
 
 fn set_stripes(tin: Tin, x: Int) -> List<Int> {
@@ -228,9 +228,9 @@ test "a ladle that's saved and left over goes to a wait, unless that would cost 
     // The first bump would find this one's stripe wet.
     ("2:18 wait", [1, 0, 1]),
   )
-  var cues = plan.cues(afternoon.parse("2:00 begin\n{lines}\n" + "2:20 bump\n".repeat(8)))
+  cues = plan.cues(afternoon.parse("2:00 begin\n{lines}\n" + "2:20 bump\n".repeat(8)))
   alone = rehearse(cues, [], 1)
-  expect share_ladles(edit cues, alone, 1).ladles_taken()[..3] == expected
+  expect share_ladles(cues, alone, 1).ladles_taken()[..3] == expected
 }
 
 test "a saved ladle that a later wait takes isn't left over" {

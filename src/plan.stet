@@ -5,9 +5,14 @@ import ./tin { stripe_count }
 
 pub type Cause = mine(Act) | hers | arrival
 
-// Something that's to happen in the minute that starts at `at`. A wait that `is_promised` a ladle
-// is known to leave enough for the later moments.
-pub data Cue { at: Int, cause: Cause, words: Text, is_promised: Bool = false }
+// Something that's to happen in the minute that starts at `at`.
+pub type Cue {
+  pub at: Int,
+  pub cause: Cause,
+  pub words: Text,
+  // Whether a ladle for it is known to leave enough for the later moments.
+  is_promised: Bool = false,
+}
 
 // How long a stripe has been steaming when she's hurried into covering it.
 pub const hurried_seconds = 210
@@ -32,10 +37,16 @@ pub fn quiet_cue(at: Int, stripe: Int) -> Cue {
   Cue { at, cause: :hers, words: quiet_words[stripe - 1] }
 }
 
-// Returns my moments in order, from the first pour to the last before the arrival.
+// Returns my moments in order, from the first pour to the last before the arrival. The first pour
+// is cued as a wait, since that also starts a stripe and leaves no mark.
 pub fn cues(day: Afternoon) -> List<Cue> {
   [Cue { at: day.beginning.at, cause: :mine(:wait), words: day.beginning.words }]
     + day.interruptions.map(one => Cue { at: one.at, cause: :mine(one.act), words: one.words })
+}
+
+// Returns the same moments, with a promise to each that's known to take any ladles.
+pub fn promise(mine: [Cue], ladles: [Int]) -> List<Cue> {
+  List.filled_by(mine.size, at => Cue { ..mine[at], is_promised: ladles[at] > 0 })
 }
 
 pub fn arrival_cue(day: Afternoon) -> Cue {
@@ -48,7 +59,7 @@ pub fn ladles_wanted(cause: Cause) -> Int {
 }
 
 // Whether there's a ladle for the first of these moments. A wait leaves no mark, so it gives way to
-// the later moments that would.
+// the later moments that would, unless it was promised one.
 pub fn has_ladle(coming: [Cue], ladles_left: Int) -> Bool {
   if coming[0].cause != :mine(:wait) or coming[0].is_promised { return ladles_left > 0 }
   marking = coming.filter(cue => cue.cause != :mine(:wait))

@@ -26,94 +26,108 @@ spec fn has_reached(kitchen: Kitchen, cues: [Cue], next: Int) -> Bool {
       or (next < cues.size and is_in_time_for(kitchen, cues[next].at)))
 }
 
-// Runs the afternoon as far as my last moment.
-fn rehearse(cues: [Cue], take quiet_times: List<Int>, seed: Int) -> Kitchen {
-  proved require are_mine_in_order(lines_of(cues))
-  claim has_lived(result, lines_of(cues))
+// One try at the afternoon. It has a share for each of my moments that has happened so far.
+data Rehearsal { kitchen: Kitchen, shares: List<Share> = [] }
 
-  var kitchen = Kitchen.new(cues[0].at, quiet_times, seed)
-  for at in 0..cues.size {
-    invariant is_in_time_for(kitchen, cues[max(at - 1, 0)].at)
-      and (at == 0 or kitchen.pours.size > 0)
+fn Rehearsal.ladles_taken(self) -> List<Int> { @shares.map(share => share.ladles) }
 
-    kitchen.carry_on_until_due(cues[at..])
-    kitchen.attend(cues[at..])
-  }
-
-  kitchen
+spec fn is_under_way(rehearsal: Rehearsal, cues: [Cue]) -> Bool {
+  are_mine_in_order(lines_of(cues))
+    and rehearsal.shares.size <= cues.size
+    and has_reached(rehearsal.kitchen, cues, rehearsal.shares.size)
 }
 
-fn Kitchen.my_events(self) -> List<Event> { @events.filter(event => event.cause != :hers) }
+spec fn is_over(rehearsal: Rehearsal, cues: [Cue]) -> Bool {
+  rehearsal.shares.size == cues.size and has_lived(rehearsal.kitchen, lines_of(cues))
+}
 
-fn Kitchen.ladles_taken(self) -> List<Int> { @my_events().map(event => event.ladles) }
+// Plays on through my last moment. It stops sooner when the one at `pause_at` is due, or once one
+// hasn't taken the ladles that were `hoped` for it.
+fn Rehearsal.play(edit self, cues: [Cue], pause_at: Int? = none, hoped: [Int] = []) {
+  proved require is_under_way(self, cues)
+  claim is_under_way(self, cues)
+  claim if pause_at is none and hoped.is_empty() { @shares.size == cues.size }
 
-// Returns the first of my moments that her own stripes got in the way of. `alone` is the same
-// afternoon without them.
-fn Kitchen.first_hindered(self, alone: Kitchen) -> Int? {
-  taken_alone = alone.ladles_taken()
-  for at, event in @my_events() {
-    if @went_short.has(at) and not alone.went_short.has(at) { return at }
-    if event.cause == :mine(:hurry) {
-      if event.ladles == 1 and @pours[event.stripe - 1].manner == :quiet { return at }
-    } else if event.ladles < taken_alone[at] {
-      return at
-    }
+  for at in @shares.size..cues.size {
+    invariant @shares.size == at and has_reached(@kitchen, cues, at)
+
+    @kitchen.carry_on_until_due(cues[at..])
+    if at == pause_at { return }
+    @shares.push(@kitchen.attend(cues[at..]))
+    if hoped.get(at) is some(ladles) and ladles != @shares[at].ladles { return }
+  }
+}
+
+// Runs the afternoon as far as my last moment.
+fn rehearse(cues: [Cue], take quiet_times: List<Int>, seed: Int) -> Rehearsal {
+  proved require are_mine_in_order(lines_of(cues))
+  claim is_over(result, cues)
+
+  var rehearsal = Rehearsal { kitchen: Kitchen.new(cues[0].at, quiet_times, seed) }
+  rehearsal.play(cues)
+  rehearsal
+}
+
+// Returns the first of my moments that fared worse here than in another try at the afternoon.
+fn Rehearsal.first_hindered(self, other: Rehearsal) -> Int? {
+  for at, event in @kitchen.events.filter(event => event.cause != :hers) {
+    (share, other_share) = (@shares[at], other.shares[at])
+    lacked_a_ladle = share.went_short and not other_share.went_short
+
+    // A hurry rightly takes just one ladle on a wet stripe of mine, but not on one of her own.
+    is_hurry = event.cause == :mine(:hurry)
+    caught_hers_wet =
+      is_hurry and share.ladles == 1 and @kitchen.pours[event.stripe - 1].manner == :quiet
+    had_to_join = not is_hurry and share.ladles < other_share.ladles
+    if lacked_a_ladle or caught_hers_wet or had_to_join { return at }
   }
 
   none
 }
 
-// Runs on from one of my moments to the last, and gives up as soon as one doesn't take the ladles
-// that were hoped.
-fn try_from(start: Kitchen, cues: [Cue], first: Int, hoped: [Int]) -> Kitchen? {
-  proved require are_mine_in_order(lines_of(cues)) and 0 <= first < cues.size
-  proved require has_reached(start, cues, first)
-  claim if result is some(kitchen) { has_lived(kitchen, lines_of(cues)) }
-
-  var kitchen = start
-  for at in first..cues.size {
-    invariant has_reached(kitchen, cues, at)
-
-    kitchen.carry_on_until_due(cues[at..])
-    kitchen.attend(cues[at..])
-    if kitchen.ladles_taken()[at] != hoped[at] { return none }
-  }
-
-  kitchen
-}
-
-// Promises my moments the ladles that they take in `alone`, which is without her own stripes. One
-// that was saved for a later moment, and then left over, goes to a wait if that costs no moment a
-// ladle. Returns the afternoon as it then goes.
-fn share_ladles(edit cues: List<Cue>, take alone: Kitchen, seed: Int) -> Kitchen {
-  proved require are_mine_in_order(lines_of(cues)) and has_lived(alone, lines_of(cues))
-  claim lines_of(cues) == lines_of(old cues) and has_lived(result, lines_of(cues))
-
-  var best = alone
-  for at, taken in best.ladles_taken() { cues[at].is_promised = taken > 0 }
+// A wait saves ladles for later moments, which may not use them all. This gives each that's left
+// over in `alone` to the earliest wait that went short, if that costs no other moment anything.
+// `alone` and the result are both without her own stripes.
+fn share_ladles(cues: [Cue], take alone: Rehearsal, seed: Int) -> Rehearsal {
+  proved require are_mine_in_order(lines_of(cues)) and is_over(alone, cues)
+  claim is_over(result, cues)
 
   // A promise changes nothing before its own moment, so every trial starts from there.
-  var so_far = Kitchen.new(cues[0].at, [], seed)
+  var best = alone, so_far = Rehearsal { kitchen: Kitchen.new(cues[0].at, [], seed) }
   for at in 0..cues.size {
-    invariant has_reached(so_far, cues, at)
+    invariant is_under_way(so_far, cues) and is_over(best, cues)
 
-    if best.ladles_left() == 0 or best.went_short.all(short => short < at) { break }
-    so_far.carry_on_until_due(cues[at..])
-    if best.went_short.has(at) {
-      var hoped = best.ladles_taken()
-      hoped[at] = 1
-      cues[at].is_promised = true
-      if try_from(so_far, cues, at, hoped) is some(trial) and trial.first_hindered(best) is none {
-        best = trial
-      } else {
-        cues[at].is_promised = false
-      }
-    }
+    if best.kitchen.ladles_left() == 0 { break }
+    if not best.shares[at].went_short { continue }
 
-    so_far.attend(cues[at..])
+    var hoped = best.ladles_taken()
+    so_far.play(plan.promise(cues, hoped), pause_at: at)
+    hoped[at] = 1
+    var trial = so_far
+    trial.play(plan.promise(cues, hoped), hoped: hoped)
+    if trial.ladles_taken() == hoped and trial.first_hindered(best) is none { best = trial }
   }
 
   best
+}
+
+// Pours the ladles that are left in `alone` as her own stripes, where they hinder none of my
+// moments.
+fn add_her_stripes(day: Afternoon, take alone: Rehearsal, seed: Int) -> Rehearsal {
+  proved require afternoon.is_in_order(day) and is_over(alone, plan.cues(day))
+  claim is_over(result, plan.cues(day))
+
+  if alone.kitchen.ladles_left() == 0 { return alone }
+  cues = plan.promise(plan.cues(day), alone.ladles_taken())
+  var lulls = plan.lulls_after(day, alone.ladles_taken())
+
+  // This ends, since each round moves a stripe to a later lull, and one in the last lull comes
+  // after all of my moments.
+  loop {
+    rehearsal = rehearse(cues, plan.quiet_times(lulls), seed)
+    hindered = rehearsal.first_hindered(alone) else return rehearsal
+    plan.put_off(edit lulls, hindered)
+  }
 }
 
 // Fits her own stripes round my moments. The plan can only guess at that, since each stripe changes
@@ -122,20 +136,15 @@ fn arrange(day: Afternoon, seed: Int) -> Kitchen {
   proved require afternoon.is_in_order(day)
   claim has_lived(result, lines_written(day))
 
-  var cues = plan.cues(day)
+  // First suppose that there's room for everything. If each of my moments then takes all the ladles
+  // that it could, her stripes were in nobody's way, and no other try would do better.
+  cues = plan.cues(day)
   wanted = cues.map(cue => plan.ladles_wanted(cue.cause))
   roomy = rehearse(cues, plan.quiet_times(plan.lulls_after(day, wanted)), seed)
-  if roomy.ladles_taken() == wanted or roomy.ladles_taken().sum() == stripe_count { return roomy }
+  if roomy.ladles_taken() == wanted { return roomy.kitchen }
 
-  has_quiet_stripes = roomy.pours.any(pour => pour.manner == :quiet)
-  alone =
-    share_ladles(edit cues, if has_quiet_stripes { rehearse(cues, [], seed) } else { roomy }, seed)
-  if alone.ladles_left() == 0 { return alone }
-
-  var lulls = plan.lulls_after(day, alone.ladles_taken())
-  loop {
-    kitchen = rehearse(cues, plan.quiet_times(lulls), seed)
-    hindered = kitchen.first_hindered(alone) else return kitchen
-    plan.put_off(edit lulls, hindered)
-  }
+  // Otherwise settle what my moments take by themselves, and then give her the rest.
+  has_her_stripes = roomy.kitchen.pours.any(pour => pour.manner == :quiet)
+  alone = if has_her_stripes { rehearse(cues, [], seed) } else { roomy }
+  add_her_stripes(day, share_ladles(cues, alone, seed), seed).kitchen
 }
