@@ -3,9 +3,12 @@ part of kitchen
 
 pub type Doing = pouring | tending | at_window | cooling
 
-// The kitchen at one second of the afternoon, when `event_count` events had happened. If
-// `is_event`, the last of them is happening now.
-pub data Scene { time: Int, doing: Doing, steamer: Steamer, event_count: Int, is_event: Bool }
+// The kitchen at one second of the afternoon, when `event_count` events had happened. If the last
+// of them is happening now, it's the scene's `event`.
+pub data Scene { time: Int, doing: Doing, steamer: Steamer, event_count: Int, event: Event? }
+
+// The newest stripe.
+pub fn Scene.stripe(self) -> Int { @steamer.tin.beds.size - 1 }
 
 // Why a ladle was poured. One that's `ahead` is the first of a hurry's two.
 pub type Manner = patient | quiet | ahead | rushed
@@ -58,7 +61,8 @@ pub type Day {
 pub spec fn scenes_lead_to(scenes: [Scene], tin: Tin, time: Int) -> Bool {
   every at, scene in scenes {
     scene.time <= time and keeps_set_cells(scene.steamer.tin, tin) and every earlier in 0..at {
-      (scenes[earlier].time < scene.time or (scene.is_event and scenes[earlier].time == scene.time))
+      (scenes[earlier].time < scene.time
+          or (scene.event is not none and scenes[earlier].time == scene.time))
         and keeps_set_cells(scenes[earlier].steamer.tin, scene.steamer.tin)
     }
   }

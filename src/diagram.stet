@@ -95,10 +95,11 @@ fn draw_lid(cover: Lid, steamer: Steamer) -> Html {
     """
 }
 
-fn draw_ladle(steamer: Steamer) -> Html {
+fn draw_ladle(scene: Scene) -> Html {
+  steamer = scene.steamer
   x = page_x(steamer.spout() - 3)
   landing = page_y(steamer.tin.height(steamer.spout() - 3))
-  paint = packet.paint(color_of(steamer.tin.beds.size - 1))
+  paint = packet.paint(color_of(scene.stripe()))
   """
     <path d='M{x - 26} 370L{x - 6} 378Q{x + 6} 384 {x + 4} 410L{x + 2} {landing + 4}h-10L{x - 8} 410Q{x - 8} 392 {x - 26} 370'
       fill='{paint}' stroke='#57432f' stroke-width='.8'/>
@@ -124,7 +125,7 @@ pub fn draw(scene: Scene) -> Html {
   steamer = scene.steamer
   angle = -F64(steamer.tilt).atan2(F64(width)).to_degrees()
   above: Html = if steamer.lid is some(cover) { draw_lid(cover, steamer) } else { "" }
-  ladle: Html = if steamer.is_pouring() { draw_ladle(steamer) } else { "" }
+  ladle: Html = if steamer.is_pouring() { draw_ladle(scene) } else { "" }
   batter = cells.draw(steamer.tin, steamer.puddles, x => steamer.tin.height(x))
   walls = "M{page_x(0) - 3} {rim}V{floor + 3}H{page_x(width) + 3}V{rim}"
   """

@@ -4,10 +4,11 @@ import ./clock
 import ./diagram
 import ./film { Frame }
 import ./harvest
-import ./kitchen { Day, Scene }
+import ./kitchen { Day, Pour, Scene }
 import ./packet
 import ./peel { Piece }
-import ./room
+import ./plan { Cause }
+import ./room { Pose }
 import ./slice
 import ./story
 import ./tin { Place, degree, stripe_count, width }
@@ -26,18 +27,40 @@ fn has_child(day: Day, scene: Scene) -> Bool {
   day.events[..scene.event_count].any(event => event.cause == :arrival)
 }
 
-// A moment that has to wait for the ladle can end just after its minute. The clock waits for it.
+// A moment that has to wait for the ladle can end just after its minute. The clock waits for it, so
+// it never passes the minute of this scene's event, or else of the next to come.
 fn time_shown(day: Day, scene: Scene) -> Int {
-  event =
-    day.events.get(scene.event_count - if scene.is_event { 1 } else { 0 }) else return scene.time
+  event = scene.event else day.events.get(scene.event_count) else return scene.time
   min(scene.time, event.at + clock.minute - 1)
 }
 
+// What a frame has round its cake: the kitchen above, and the caption below.
+data Setting {
+  time: Int,
+  pose: Pose,
+  cause: Cause?,
+  has_child: Bool,
+  is_faded: Bool = false,
+  subject: Text,
+  words: Str,
+  remark: Text,
+}
+
+// Draws a frame, with a label beside the cake for each of these pours.
+fn Setting.draw(self, pours: [Pour], cake: Html) -> Html {
+  scenery = room.draw(@time, @pose, room.brings_bus(@cause, @words), @has_child)
+  above: Html = if @is_faded { "<g opacity='.6'>{scenery}</g>" } else { scenery }
+  """
+    {above}
+    {diagram.ruler()}{diagram.sowing_times(pours)}{cake}
+    {packet.caption("{clock.show(@time)} · {@subject}", @words, @remark)}
+    """
+}
+
 fn steaming(day: Day, scene: Scene) -> Html {
-  stripe = scene.steamer.tin.beds.size - 1
-  (time, child) = (time_shown(day, scene), has_child(day, scene))
+  (stripe, child) = (scene.stripe(), has_child(day, scene))
   latest = day.events[..scene.event_count].last_where(event => event.stripe == stripe)
-  words = if scene.doing == :cooling and not scene.is_event {
+  words = if scene.doing == :cooling and scene.event is none {
     "She puts out the flame. Now there {if child { "is only the cake" } else { "are two things" }} to wait for."
   } else if latest is some(event) {
     event.words
@@ -52,80 +75,113 @@ fn steaming(day: Day, scene: Scene) -> Html {
     none
   }
 
-  heading = "{clock.show(time)} · {story.stripe_name(stripe)}"
-  """
-    {room.draw(time, room.pose_while(scene.doing, cause, child), room.brings_bus(cause, words), child)}
-    {diagram.ruler()}{diagram.sowing_times(day.pours[..stripe + 1])}{diagram.draw(scene)}
-    {packet.caption(heading, words, progress(scene))}
-    """
+  setting = Setting {
+    time: time_shown(day, scene),
+    pose: room.pose_while(scene.doing, cause, child),
+    cause,
+    has_child: child,
+    subject: story.stripe_name(stripe),
+    words,
+    remark: progress(scene),
+  }
+
+  setting.draw(day.pours[..stripe + 1], diagram.draw(scene))
 }
 
 fn arrival(day: Day) -> Html {
-  """
-    {room.draw(day.harvest.at, :with_child, room.brings_bus(:arrival, day.harvest.words), true)}
-    {diagram.ruler()}{diagram.sowing_times(day.pours)}
-    {slice.on_plate(day.cake, stripe_count)}{slice.hand(690.0, 420.0, -14.0)}
-    {packet.caption("{clock.show(day.harvest.at)} · harvest", day.harvest.words, "Lift from the top.")}
-    """
+  setting = Setting {
+    time: day.harvest.at,
+    pose: :with_child,
+    cause: :arrival,
+    has_child: true,
+    subject: "harvest",
+    words: day.harvest.words,
+    remark: "Lift from the top.",
+  }
+
+  setting.draw(
+    day.pours,
+    "\n{slice.on_plate(day.cake, stripe_count)}{slice.hand(690.0, 420.0, -14.0)}",
+  )
 }
 
 // The kitchen goes back to one of the piece's moments, a little faded, while the hand lifts it.
 fn peeling(day: Day, piece: Piece, scene: Scene, percent: Int) -> Html {
-  (event, child) = (day.events[scene.event_count - 1], has_child(day, scene))
+  event = scene.event else panic("a piece is lifted under the scene of one of its moments")
+  child = has_child(day, scene)
 
   // A hurry is remembered by the run to the gate, and not by its ladle.
   pose = if event.cause == :mine(:hurry) {
-    room.Pose.running
+    Pose.running
   } else {
     room.pose_while(scene.doing, event.cause, child)
   }
 
-  heading = "{clock.show(event.at)} · {story.stripe_name(event.stripe)}"
-  """
-    <g opacity='.6'>{room.draw(event.at, pose, room.brings_bus(event.cause, event.words), child)}</g>
-    {diagram.ruler()}{diagram.sowing_times(day.pours[..piece.lowest])}
-    {slice.peeling(day.cake, piece, percent)}
-    {packet.caption(heading, event.words, story.caption(day, event.stripe).mark)}
-    """
+  setting = Setting {
+    time: event.at,
+    pose,
+    cause: event.cause,
+    has_child: child,
+    is_faded: true,
+    subject: story.stripe_name(event.stripe),
+    words: event.words,
+    remark: story.caption(day, event.stripe).mark,
+  }
+
+  setting.draw(day.pours[..piece.lowest], "\n{slice.peeling(day.cake, piece, percent)}")
+}
+
+// What one frame shows. While a piece is peeled, `percent` of its length has been lifted.
+type Shot =
+  | steaming(read Scene)
+  | arrival
+  | peeling(piece: Piece, scene: read Scene, percent: Int)
+  | harvest
+
+// The day runs forward, and then each piece goes back through its moments. It's lifted under the
+// latest of them, and hangs free for the rest.
+fn shots(day: Day) -> List<Shot> {
+  var in_order = List<Shot>()
+  for scene in day.scenes { in_order.push(:steaming(scene)) }
+  in_order.push(:arrival)
+  for piece in peel.pieces(day.cake) {
+    var percents: List<Int> = [25, 60, 100]
+    for scene in reverse day.scenes {
+      if scene.event is none or not (piece.lowest <= scene.stripe() <= piece.highest) { continue }
+      for percent in percents { in_order.push(:peeling(piece, scene, percent)) }
+      percents = [100]
+    }
+  }
+
+  in_order.push(:harvest)
+  in_order
+}
+
+fn Shot.picture(self, day: Day) -> Html {
+  match self {
+    :steaming(scene) => steaming(day, scene)
+    :arrival => arrival(day)
+    :peeling(piece, scene, percent) => peeling(day, piece, scene, percent)
+    :harvest => harvest.draw(day)
+  }
 }
 
 // How long a frame stays in the film, in tenths of a second.
 const glimpse = 5
 const pause = 14
 const time_to_read = 40
-const time_to_linger = 150
+const time_to_read_all = 150
+
+fn Shot.tenths(self) -> Int {
+  match self {
+    :steaming(scene) if scene.event is not none => time_to_read
+    :steaming(scene) => if scene.steamer.tin.has_set() { pause } else { glimpse }
+    :arrival => time_to_read
+    :peeling(_, _, percent) => if percent == 100 { time_to_read } else { glimpse }
+    :harvest => time_to_read_all
+  }
+}
 
 pub fn all(day: Day) -> List<Frame> uses nothing {
-  var frames = List<Frame>()
-  for scene in day.scenes {
-    tenths = if scene.is_event {
-      time_to_read
-    } else if scene.steamer.tin.has_set() {
-      pause
-    } else {
-      glimpse
-    }
-
-    frames.push(Frame { picture: steaming(day, scene), tenths })
-  }
-
-  frames.push(Frame { picture: arrival(day), tenths: time_to_read })
-  for piece in peel.pieces(day.cake) {
-    moments = day.scenes.filter(scene => {
-      scene.is_event and piece.lowest <= scene.steamer.tin.beds.size - 1 <= piece.highest
-    })
-
-    for at, scene in reverse moments {
-      if at == moments.size - 1 {
-        for percent in [25, 60] {
-          frames.push(Frame { picture: peeling(day, piece, scene, percent), tenths: glimpse })
-        }
-      }
-
-      frames.push(Frame { picture: peeling(day, piece, scene, 100), tenths: time_to_read })
-    }
-  }
-
-  frames.push(Frame { picture: harvest.draw(day), tenths: time_to_linger })
-  frames
+  shots(day).map(shot => Frame { picture: shot.picture(day), tenths: shot.tenths() })
 }

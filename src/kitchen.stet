@@ -104,14 +104,14 @@ fn Kitchen.seconds_since_pour(self) -> Int { @time - @pours[@pours.size - 1].tim
 
 fn Kitchen.seconds_since_scene(self) -> Int? { @time - try @scenes.last()?.time }
 
-fn Kitchen.scene(self, doing: Doing, is_event: Bool) -> Scene {
-  Scene { time: @time, doing, steamer: @steamer, event_count: @events.size, is_event }
+fn Kitchen.scene(self, doing: Doing, take event: Event?) -> Scene {
+  Scene { time: @time, doing, steamer: @steamer, event_count: @events.size, event }
 }
 
 fn Kitchen.keep_scene(edit self) {
   claim identical(self, Kitchen { ..old self, scenes: @scenes })
 
-  if @seconds_since_scene() != 0 { @scenes.push(@scene(@doing, false)) }
+  if @seconds_since_scene() != 0 { @scenes.push(@scene(@doing, none)) }
 }
 
 fn Kitchen.ladles_left(self) -> Int { stripe_count - @pours.size }
@@ -189,8 +189,9 @@ fn Kitchen.record(edit self, cue: Cue, start: Int, ladles: Int) {
   }
 
   Cue { at, cause, words, .. } = cue
-  @events.push(Event { at, cause, words, start, time: @time, stripe: @pours.size - 1, ladles })
-  @scenes.push(@scene(@doing_now(), true))
+  event = Event { at, cause, words, start, time: @time, stripe: @pours.size - 1, ladles }
+  @events.push(event)
+  @scenes.push(@scene(@doing_now(), event))
 }
 
 // Ladles that the plan didn't expect to be spare are poured once my moments are over.

@@ -52,7 +52,7 @@ test "the rules hold through any afternoon" (steps: Steps, seed: u8) {
   // What has set in one scene is still there in the next.
   for at in 1..day.scenes.size {
     gap = day.scenes[at].time - day.scenes[at - 1].time
-    expect gap > 0 or (gap == 0 and day.scenes[at].is_event)
+    expect gap > 0 or (gap == 0 and day.scenes[at].event is not none)
     for x in 0..width {
       before = set_stripes(day.scenes[at - 1].steamer.tin, x)
       expect set_stripes(day.scenes[at].steamer.tin, x).first_items(before.size) == before
